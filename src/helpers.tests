@@ -1,0 +1,3 @@
+import ./plane { Point }
+
+pub fn points(pairs: [(Int, Int)]) -> List<Point> { pairs.map(((x, y)) => Point { x, y }) }
