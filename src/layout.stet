@@ -1,0 +1,15 @@
+// What the reader of a puzzle is shown.
+import ./passes
+import ./plane { Point }
+
+// The hose runs from the tap, west of every post, to the nozzle, east of them all.
+pub data Layout { posts: List<Point>, hose: List<Point> }
+  where passes.run_eastward(posts),
+    hose.size >= 2,
+    every post in posts { hose[0].x < post.x < hose[hose.size - 1].x }
+
+pub fn Layout.tap(self) -> Point { @hose[0] }
+pub fn Layout.nozzle(self) -> Point { @hose[@hose.size - 1] }
+
+// The passes that are left when those that undo each other have been cancelled.
+pub fn Layout.windings(self) -> List<passes.Pass> { passes.cancel(passes.record(@posts, @hose)) }
