@@ -1,6 +1,12 @@
 // What the reader of a puzzle is shown.
 import ./passes
-import ./plane { Point }
+import ./plane { Point, mm }
+
+pub const post_radius = 3 * mm
+pub const hose_width = 26 * mm / 10
+
+// How far the middle of the hose is from the middle of a post that it touches.
+pub const touching_distance = post_radius + hose_width / 2
 
 // The hose runs from the tap, west of every post, to the nozzle, east of them all.
 pub data Layout { posts: List<Point>, hose: List<Point> }

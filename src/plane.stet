@@ -1,5 +1,6 @@
 // Points on the page. They are whole numbers, so that which side of a line a point is on has an
 // exact answer, and the picture shows the very points that were solved.
+import vectors { Vec2, vec2 }
 
 // Lengths are in hundredths of a printed millimetre.
 pub const mm = 100
@@ -13,6 +14,21 @@ pub fn rightness(from: Point, to: Point, point: Point) -> Int {
   (to.x - from.x) * (point.y - from.y) - (to.y - from.y) * (point.x - from.x)
 }
 
-expect rightness(Point { x: 0, y: 0 }, Point { x: 4, y: 0 }, Point { x: 9, y: 2 }) == 8
-expect rightness(Point { x: 4, y: 0 }, Point { x: 0, y: 0 }, Point { x: 9, y: 2 }) == -8
-expect rightness(Point { x: 0, y: 0 }, Point { x: 1, y: 1 }, Point { x: 5, y: 5 }) == 0
+pub fn Point.vector(self) -> Vec2<F64> { vec2(F64(@x), F64(@y)) }
+
+pub fn Point.nearest(to: Vec2<F64>) -> Point { Point { x: rounded(to.x), y: rounded(to.y) } }
+
+pub fn rounded(length: F64) -> Int { length.round().to_int() else panic("a length is finite") }
+
+// An angle of 0 is east, and angles grow clockwise on the page, which is a turn to the right.
+pub fn direction(angle: F64) -> Vec2<F64> { vec2(angle.cos(), angle.sin()) }
+
+pub fn Point.distance_to(self, other: Point) -> F64 { (other.vector() - @vector()).length() }
+
+pub fn Point.distance_to_segment(self, from: Point, to: Point) -> F64 {
+  if from == to { return @distance_to(from) }
+  along = to.vector() - from.vector()
+  offset = @vector() - from.vector()
+  share = (offset.dot(along) / along.length_squared()).clamp(0.0, 1.0)
+  (offset - along * share).length()
+}

@@ -1,0 +1,126 @@
+// The tight hose as it's drawn: straight runs, joined by arcs around posts that have a thickness.
+import math { pi }
+import ./layout { Layout, touching_distance }
+import ./passes
+import ./plane { Point, direction, mm }
+import ./pull { Visit }
+
+// A post is barely grazed if the hose turns less than this at it, or misses it by less than this.
+const least_turn = 25.0 * pi / 180.0
+const least_gap = 4 * mm
+
+// An arc is drawn as straight pieces that each turn by about this angle.
+const arc_step = pi / 24.0
+
+// `turn` is the angle that the hose would turn through if the post were thin. Around a thick post
+// it's never less, so the answer doesn't depend on how thick a reader imagines the posts.
+pub data Bend { post: Size, turn: F64, arc: List<Point> } where arc.size >= 2
+
+pub type Tight { pub readonly bends: List<Bend>, pub readonly path: List<Point> }
+
+// The posts where the hose bends, in order from the tap.
+pub fn Tight.answer(self) -> List<Size> { @bends.map(bend => bend.post) }
+
+// Pulls the hose tight, or returns none if it would barely graze a post. The posts must be far
+// enough from each other, and from the ends, for the hose to fit in between.
+pub fn tighten(layout: Layout) -> Tight? {
+  claim if result is some(tight) {
+    tight.path.first() == layout.tap() and tight.path.last() == layout.nozzle()
+  }
+
+  claim if result is some(tight) { is_same_winding(layout, tight.path) }
+  claim if result is some(tight) { not grazes(layout, tight.bends) }
+
+  bends = wrap(layout, pull.bends(layout))
+  if bends.any(bend => bend.turn < -rounding_error) { panic("the hose bends away from a post") }
+  if grazes(layout, bends) { return none }
+
+  var path: List<Point> = [layout.tap()]
+  path.append(bends.flat_map(bend => bend.arc))
+  path.push(layout.nozzle())
+  if not is_same_winding(layout, path) { panic("the tight hose jumped over a post") }
+  Tight { bends, path }
+}
+
+const rounding_error = 1e-9
+
+fn is_same_winding(layout: Layout, path: [Point]) -> Bool {
+  passes.cancel(passes.record(layout.posts, path)) == layout.windings()
+}
+
+fn grazes(layout: Layout, bends: [Bend]) -> Bool {
+  if bends.any(bend => bend.turn < least_turn) { return true }
+
+  // A post that is touched at one place can still be grazed at another, so each run is tested.
+  for run in 0..=bends.size {
+    (from, leaving) = if bends.get(run - 1) is some(bend) {
+      (bend.arc[bend.arc.size - 1], layout.posts[bend.post])
+    } else {
+      (layout.tap(), layout.tap())
+    }
+
+    (to, reaching) = if bends.get(run) is some(bend) {
+      (bend.arc[0], layout.posts[bend.post])
+    } else {
+      (layout.nozzle(), layout.nozzle())
+    }
+
+    for post in layout.posts {
+      if post == leaving or post == reaching { continue }
+      if post.distance_to_segment(from, to) < F64(touching_distance + least_gap) { return true }
+    }
+  }
+
+  false
+}
+
+// A circle that the middle of the hose follows. The radius is negative if the circle is on the
+// hose's left, and 0 at an end.
+type Pulley { center: Point, radius: F64 }
+
+fn wrap(layout: Layout, visits: [Visit]) -> List<Bend> {
+  var pulleys: List<Pulley> = [Pulley { center: layout.tap(), radius: 0.0 }]
+  for visit in visits {
+    pulleys.push(Pulley { center: visit.at, radius: F64(visit.hand.sign * touching_distance) })
+  }
+
+  pulleys.push(Pulley { center: layout.nozzle(), radius: 0.0 })
+
+  var bends = List<Bend>()
+  var heading = slant(pulleys[0], pulleys[1])  // From one center to the next.
+  for i, visit in visits {
+    (before, here, after) = (pulleys[i], pulleys[i + 1], pulleys[i + 2])
+
+    // Each pass after the first is another half turn.
+    sign = F64(visit.hand.sign)
+    turn = F64(visit.pass_count - 1) * pi + sign * (slant(here, after) - slant(before, here))
+    arriving = heading + lean(before, here)
+    heading += sign * turn
+    bends.push(Bend {
+      post: visit.post,
+      turn,
+      arc: here.arc(arriving, heading + lean(here, after)),
+    })
+  }
+
+  bends
+}
+
+// The angle of the line through two centers, within a quarter turn of level.
+fn slant(a: Pulley, b: Pulley) -> F64 {
+  (F64(b.center.y - a.center.y) / F64(b.center.x - a.center.x)).atan()
+}
+
+// The angle from the line through two centers to the hose that runs between their rims.
+fn lean(from: Pulley, to: Pulley) -> F64 {
+  ((from.radius - to.radius) / from.center.distance_to(to.center)).asin()
+}
+
+// Follows the rim while the hose turns from one heading to another.
+fn Pulley.arc(self, from: F64, to: F64) -> List<Point> {
+  piece_count = plane.rounded((to - from).abs() / arc_step) + 1
+  List.filled_by(piece_count + 1, i => {
+    heading = from + (to - from) * F64(i) / F64(piece_count)
+    Point.nearest(@center.vector() + direction(heading - pi / 2.0) * @radius)
+  })
+}

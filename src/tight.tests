@@ -1,0 +1,68 @@
+import random
+import ./helpers { layout_in_mm }
+
+fn answer_for(posts: [(Int, Int)], hose: [(Int, Int)]) -> List<Size>? {
+  tighten(layout_in_mm(posts, hose))?.answer()
+}
+
+const over_the_top = [(0, 0), (50, -60), (100, 0)]
+
+test "a post that bends the hose by less than 25 degrees is grazed" {
+  expect answer_for([(50, -12)], over_the_top) == [0]   // 27 degrees
+  expect answer_for([(50, -11)], over_the_top) is none  // 24.8 degrees
+}
+
+test "a post that the hose misses by less than 4 mm is grazed" {
+  expect answer_for([(50, 0)], over_the_top) is none
+  expect answer_for([(50, 8)], over_the_top) is none  // a gap of 3.7 mm
+  expect answer_for([(50, 9)], over_the_top) == []    // 4.7 mm
+}
+
+test "a post that is touched once and grazed later is grazed" {
+  posts = [(30, 0), (70, -30)]
+  around_both = [(0, -30), (90, -50), (80, 20), (15, 20), (15, -15)]
+  expect answer_for(posts, around_both + [(100, -5)]) == [1, 0]
+  expect answer_for(posts, around_both + [(100, -35)]) is none
+}
+
+test "a loop that catches its post turns all the way around it" {
+  layout = layout_in_mm([(50, 0)], [(0, 0), (70, -20), (70, 20), (30, 20), (30, -20), (100, 0)])
+  tight = tighten(layout) else panic("nothing is grazed")
+  expect tight.bends.map(bend => bend.turn) == [2.0 * pi]
+}
+
+// Posts on a loose grid, so that the hose fits between them.
+fn scribble(seed: Int) -> Layout {
+  var rng = random.new(seed)
+  posts = List.filled_by(1 + seed % 6, i => (20 + 20 * i + rng.below(5), rng.below(130)))
+  var hose: List<(Int, Int)> = [(0, rng.below(130))]
+  for _ in 0..seed % 11 { hose.push((rng.below(150), rng.below(130))) }
+  hose.push((150, rng.below(130)))
+  layout_in_mm(posts, hose)
+}
+
+test "the drawn hose has no kinks, and touches just the posts in the answer, in order" {
+  var solved_count = 0
+  for seed in 0..1_000 {
+    layout = scribble(seed)
+    tight = tighten(layout) else continue
+    solved_count += 1
+
+    var touched = List<Int>()
+    for i in 1..tight.path.size - 1 {
+      (before, at, after) = (tight.path[i - 1], tight.path[i], tight.path[i + 1])
+      post = layout.posts.find_min_by(post => post.distance_to(at)) else panic("there's a post")
+      expect (layout.posts[post].distance_to(at) - F64(touching_distance)).abs() < 1.0
+      touched.push(post)
+
+      arriving = (at.vector() - before.vector()).normalize_or_zero()
+      leaving = (after.vector() - at.vector()).normalize_or_zero()
+      expect arriving.dot(leaving) > 0.97
+    }
+
+    touched.dedup()
+    expect touched == tight.answer()
+  }
+
+  expect solved_count > 300
+}
