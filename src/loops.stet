@@ -1,0 +1,76 @@
+// Finds where a hose crosses itself, and the posts that its loops go around.
+import ./layout { Layout }
+import ./passes
+import ./plane { Point, rightness }
+
+// Two segments that cross, each named by the position of the point that it starts from.
+pub data Crossing { earlier: Size, later: Size } where earlier < later
+
+pub fn Crossing.place(self, hose: [Point]) -> Point {
+  (a, b, c, d) = (hose[@earlier], hose[@earlier + 1], hose[@later], hose[@later + 1])
+  share = F64(rightness(a, b, c)) / F64(rightness(a, b, c) - rightness(a, b, d))
+  Point.nearest(c.vector().mix(d.vector(), share))
+}
+
+// Lists the crossings in the order that they were made.
+pub fn crossings(hose: [Point]) -> List<Crossing> {
+  var found = List<Crossing>()
+  for later in 2..hose.size - 1 {
+    for earlier in 0..later - 1 {
+      (a, b, c, d) = (hose[earlier], hose[earlier + 1], hose[later], hose[later + 1])
+      if is_right(a, b, c, 1) != is_right(a, b, d, 1)
+          and is_right(c, d, a, -1) != is_right(c, d, b, -1) {
+        found.push(Crossing { earlier, later })
+      }
+    }
+  }
+
+  found
+}
+
+// A tie is settled as if the later segment were a hair to the east, and far less than a hair down,
+// so that a crossing at the very end of a segment is found once. `nudge` is 1 if `point` is on the
+// later segment, and -1 if it's on the earlier one.
+fn is_right(from: Point, to: Point, point: Point, nudge: Int) -> Bool {
+  (rightness(from, to, point), (from.y - to.y) * nudge, (to.x - from.x) * nudge) > (0, 0, 0)
+}
+
+// A piece of hose that comes back over its own start, and doesn't cross itself before that.
+// `posts` are those inside it.
+pub data Loop { ring: List<Point>, posts: List<Size> }
+
+pub fn loops(layout: Layout) -> List<Loop> {
+  every_crossing = crossings(layout.hose)
+  innermost = every_crossing.filter(outer => {
+    not every_crossing.any(inner => {
+      inner != outer and outer.earlier <= inner.earlier and inner.later <= outer.later
+    })
+  })
+
+  innermost.map(crossing => {
+    var ring: List<Point> = [crossing.place(layout.hose)]
+    ring.extend(layout.hose[crossing.earlier + 1..crossing.later + 1])
+    ring.push(ring[0])
+    Loop { posts: posts_inside(ring, layout.posts), ring }
+  })
+}
+
+// A ring passes above a post an odd number of times just when the post is inside it.
+fn posts_inside(ring: [Point], posts: [Point]) -> List<Size> {
+  ring_passes = passes.record(posts, ring)
+  var inside = List<Size>()
+  for post in 0..posts.size {
+    if ring_passes.count(pass => pass.post == post and pass.side is :above) % 2 == 1 {
+      inside.push(post)
+    }
+  }
+
+  inside
+}
+
+// Whether the loop seems to hold some posts, though the tight hose touches none of them.
+pub fn Loop.catches_nothing(self, answer: [Size]) -> Bool {
+  claim result == (@posts.size > 0 and every post in @posts { not answer.has(post) })
+
+  not @posts.is_empty() and not @posts.any(post => answer.has(post))
+}
