@@ -2,6 +2,8 @@
 import ./passes
 import ./plane { Point, mm }
 
+pub const lawn_width = 180 * mm
+pub const lawn_height = 130 * mm
 pub const post_radius = 3 * mm
 pub const hose_width = 26 * mm / 10
 
