@@ -1,0 +1,22 @@
+import ./helpers { layout_in_mm }
+
+test "every level makes puzzles of its size" {
+  level = each(Level.all)
+  made = make(level, each(1..=4))
+  answer = made.tight.answer()
+  expect made.layout.posts.size == level.post_count
+  expect level.least_bends <= answer.size <= level.most_bends
+  expect Set.of(answer).size == answer.size
+  if level is :hard { expect made.decoys.size > 0 }
+}
+
+test "a number always gives the same puzzle, and the next gives another" {
+  expect make(:easy, 7).layout == make(:easy, 7).layout
+  expect make(:easy, 7).layout != make(:easy, 8).layout
+}
+
+test "a tease is passed on both sides, and isn't in the answer" {
+  layout = layout_in_mm([(30, 0), (60, 0)], [(0, -20), (45, -20), (45, 20), (15, 20), (90, 40)])
+  expect tease_count(layout, []) == 1
+  expect tease_count(layout, [0]) == 0
+}
