@@ -1,5 +1,7 @@
 // The command line of the puzzle maker.
 import cli
+import io
+import ./picture
 import ./puzzle { Level, Number }
 
 // Makes puzzles that ask which garden posts a slack hose will press against when it's pulled tight.
@@ -10,18 +12,30 @@ data Options {
 }
 
 type Command =
-  | answer(number: Number)  // print the posts where the tight hose bends, in order
+  | puzzle(number: Number, Output)  // draw the slack hose, as SVG
+  | answer(number: Number)          // print the posts where the tight hose bends, in order
+
+data Output {
+  out: cli.File?,  // save the picture here, and don't print it
+}
 
 Options is cli.Cli { level as "-l --level", command as "COMMAND" }
+Output is cli.Cli { out as "-o --out FILE" }
+
+fn Output.write(self, svg: Str) { io.save_or_print(@out?.path(), add => add(svg)) }
 
 fn run(options: Options) {
   match options.command {
+    :puzzle(number, output) => {
+      made = puzzle.make(options.level, number)
+      output.write(picture.puzzle_page(made.level, made.number, made.layout))
+    }
     :answer(number) => Console.print(puzzle.make(options.level, number).answer_text())
   }
 }
 
 fn main() -> u8 {
   options = cli.read<Options>("hose") catch e { return cli.report(e) }
-  run(options)
+  run(options) catch e { return io.report(1, "hose: {e}") }
   0
 }

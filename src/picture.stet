@@ -1,0 +1,104 @@
+// Draws a puzzle as an SVG page, in the lawn's own units. It's meant to print well in gray too.
+import markup
+import ./layout { Layout, hose_width, lawn_height, lawn_width, post_radius }
+import ./loops
+import ./plane { Point, mm }
+import ./puzzle { Level, Number, Puzzle }
+
+// The page's margins around the lawn.
+const side = 5 * mm
+const header = 16 * mm
+const footer = 26 * mm
+const page_width = lawn_width + 2 * side
+const page_height = header + lawn_height + footer
+
+const ink = "#26332a"
+const grass = "#f1f6e4"
+
+// The puzzle's page is drawn from the layout alone, so it can't give the answer away.
+pub fn puzzle_page(level: Level, number: Number, shown: Layout) -> Text {
+  posts =
+    List.filled_by(shown.posts.size, post => post_mark(shown, post, fill: "#fffdf5", text: ink))
+  page("Pull the Hose Tight", level, number, """
+    {slack_hose(shown.hose, edge: "#1d4d2b", fill: "#62b868")}
+    {fittings(shown)}
+    {posts}
+    {caption(0, "Both ends stay where they are, and the hose is pulled tight. It slides over itself, but never over a post.")}
+    {caption(1, "Which posts will it press against? List them in order, starting from the tap.")}
+    <text y="{lawn_height + 21 * mm}" font-size="420" font-weight="bold">Answer:</text>
+    <path d="M2000 {lawn_height + 2150}h9000" stroke="{ink}" stroke-width="20"/>
+    """)
+}
+
+fn page(title: Str, level: Level, number: Number, body: Html) -> Text {
+  svg: Html = """
+    <svg xmlns="http://www.w3.org/2000/svg" width="{page_width / mm}mm" height="{page_height / mm}mm" viewBox="{-side} {-header} {page_width} {page_height}" font-family="Helvetica, Arial, sans-serif" fill="{ink}">
+    <rect x="{-side}" y="{-header}" width="{page_width}" height="{page_height}" fill="white"/>
+    <text y="-500" font-family="Georgia, serif" font-size="700" font-weight="bold">{title}</text>
+    <text x="{lawn_width}" y="-500" font-size="420" text-anchor="end">No. {number} · {level.name}</text>
+    <rect width="{lawn_width}" height="{lawn_height}" rx="400" fill="{grass}" stroke="#9db183" stroke-width="40"/>
+    {body}
+    </svg>
+
+    """
+  svg.xml()
+}
+
+fn caption(line: Int, words: Str) -> Html {
+  """
+    <text y="{lawn_height + 750 + 550 * line}" font-size="350">{words}</text>
+    """
+}
+
+fn coordinates(points: [Point]) -> Text { points.map(at => "{at.x},{at.y}").join(" ") }
+
+const edge_width = 35
+
+// Draws a piece of hose over whatever is there. Its edges stop one point short at each end, so
+// that it joins the hose beneath with no seam.
+fn strand(points: [Point], edge: Str, fill: Str) -> Html {
+  """
+    <polyline points="{coordinates(points[1..points.size - 1])}" stroke="{edge}" stroke-width="{hose_width}"/>
+    <polyline points="{coordinates(points)}" stroke="{fill}" stroke-width="{hose_width - 2 * edge_width}"/>
+    """
+}
+
+// How many points on each side of a crossing are drawn again, on top.
+const bridge_reach = 4
+
+// The later strand is always on top, as when a hose is paid out. So it can't knot around itself.
+fn slack_hose(hose: [Point], edge: Str, fill: Str) -> Html {
+  bridges = loops.crossings(hose).map(crossing => {
+    strand(hose[crossing.later - bridge_reach..crossing.later + bridge_reach + 2], edge, fill)
+  })
+
+  """
+    <g id="slack" fill="none" stroke-linejoin="round">
+    {strand(hose, edge, fill)}
+    {bridges}
+    </g>
+    """
+}
+
+fn post_mark(shown: Layout, post: Size, fill: Str, text: Str) -> Html {
+  at = shown.posts[post]
+  """
+    <g class="post"><circle cx="{at.x}" cy="{at.y}" r="{post_radius - 25}" fill="{fill}" stroke="#5b3a1e" stroke-width="50"/><text x="{at.x}" y="{at.y + 125}" font-size="350" font-weight="bold" text-anchor="middle" fill="{text}">{puzzle.letter(post)}</text></g>
+
+    """
+}
+
+// The tap and the nozzle. Each has a round hub, which the hose may leave at any angle.
+fn fittings(shown: Layout) -> Html {
+  (tap, nozzle) = (shown.tap(), shown.nozzle())
+  """
+    <g transform="translate({tap.x} {tap.y})" fill="#e3b94e" stroke="#5d4712" stroke-width="35" stroke-linejoin="round">
+    <path d="M-900 -110H0V110H-900zM-540 -110V-330H-700V-440H-260V-330H-420V-110z"/><circle r="220"/>
+    <text x="-380" y="620" font-size="320" text-anchor="middle" fill="{ink}" stroke="none">tap</text>
+    </g>
+    <g transform="translate({nozzle.x} {nozzle.y})" fill="#e3b94e" stroke="#5d4712" stroke-width="35" stroke-linejoin="round">
+    <path d="M0 -160L470 -70V70L0 160z"/><circle r="220"/>
+    <path d="M560 0H740M550 -110L710 -200M550 110L710 200" stroke="#3d8fc9" stroke-width="45" stroke-linecap="round"/>
+    </g>
+    """
+}
