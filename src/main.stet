@@ -13,6 +13,7 @@ data Options {
 
 type Command =
   | puzzle(number: Number, Output)  // draw the slack hose, as SVG
+  | key(number: Number, Output)     // draw the tight hose over it, and mark the touched posts
   | answer(number: Number)          // print the posts where the tight hose bends, in order
 
 data Output {
@@ -30,6 +31,7 @@ fn run(options: Options) {
       made = puzzle.make(options.level, number)
       output.write(picture.puzzle_page(made.level, made.number, made.layout))
     }
+    :key(number, output) => output.write(picture.key_page(puzzle.make(options.level, number)))
     :answer(number) => Console.print(puzzle.make(options.level, number).answer_text())
   }
 }

@@ -1,9 +1,10 @@
 // Draws a puzzle as an SVG page, in the lawn's own units. It's meant to print well in gray too.
 import markup
 import ./layout { Layout, hose_width, lawn_height, lawn_width, post_radius }
-import ./loops
-import ./plane { Point, mm }
+import ./loops { Loop }
+import ./plane { Point, direction, mm }
 import ./puzzle { Level, Number, Puzzle }
+import ./tight { Bend }
 
 // The page's margins around the lawn.
 const side = 5 * mm
@@ -13,12 +14,14 @@ const page_width = lawn_width + 2 * side
 const page_height = header + lawn_height + footer
 
 const ink = "#26332a"
+const red = "#c8321e"
+const post_top = "#fffdf5"
 const grass = "#f1f6e4"
 
 // The puzzle's page is drawn from the layout alone, so it can't give the answer away.
 pub fn puzzle_page(level: Level, number: Number, shown: Layout) -> Text {
   posts =
-    List.filled_by(shown.posts.size, post => post_mark(shown, post, fill: "#fffdf5", text: ink))
+    List.filled_by(shown.posts.size, post => post_mark(shown, post, fill: post_top, text: ink))
   page("Pull the Hose Tight", level, number, """
     {slack_hose(shown.hose, edge: "#1d4d2b", fill: "#62b868")}
     {fittings(shown)}
@@ -27,6 +30,32 @@ pub fn puzzle_page(level: Level, number: Number, shown: Layout) -> Text {
     {caption(1, "Which posts will it press against? List them in order, starting from the tap.")}
     <text y="{lawn_height + 21 * mm}" font-size="420" font-weight="bold">Answer:</text>
     <path d="M2000 {lawn_height + 2150}h9000" stroke="{ink}" stroke-width="20"/>
+    """)
+}
+
+// The key lays the tight hose over a faded copy of the slack one.
+pub fn key_page(solved: Puzzle) -> Text {
+  shown = solved.layout
+  answer = solved.tight.answer()
+  posts = List.filled_by(shown.posts.size, post => {
+    if answer.has(post) {
+      post_mark(shown, post, fill: ink, text: "white")
+    } else {
+      post_mark(shown, post, fill: post_top, text: ink)
+    }
+  })
+
+  badges = List.filled_by(answer.size, i => order_badge(shown, solved.tight.bends[i], i + 1))
+  page("Pull the Hose Tight: Key", solved.level, solved.number, """
+    {solved.decoys.map(decoy => decoy_shading(decoy))}
+    {slack_hose(shown.hose, edge: "#a3c2a2", fill: "#d5e9cd")}
+    {tight_hose(solved.tight.path)}
+    {fittings(shown)}
+    {posts}
+    {badges}
+    {caption(0, "The tight hose presses against the dark posts, in the order of their numbers.")}
+    {caption(1, decoy_note(solved.decoys))}
+    <text id="answer" y="{lawn_height + 21 * mm}" font-size="420" font-weight="bold">Answer: {solved.answer_text()}</text>
     """)
 }
 
@@ -78,6 +107,52 @@ fn slack_hose(hose: [Point], edge: Str, fill: Str) -> Html {
     {bridges}
     </g>
     """
+}
+
+// Each straight run has an arrow, which points away from the tap.
+fn tight_hose(path: [Point]) -> Html {
+  var arrows = List<Html>()
+  for i in 1..path.size {
+    if path[i - 1].distance_to(path[i]) > F64(12 * mm) { arrows.push(arrow(path[i - 1], path[i])) }
+  }
+
+  """
+    <polyline id="tight" points="{coordinates(path)}" fill="none" stroke="{red}" stroke-width="{hose_width}" stroke-linejoin="round"/>
+    <g fill="none" stroke="white" stroke-width="45" stroke-linecap="round">{arrows}</g>
+    """
+}
+
+fn arrow(from: Point, to: Point) -> Html {
+  tip = from.vector().mix(to.vector(), 0.5)
+  back = (from.vector() - to.vector()).normalize_or_zero() * 0.75 * F64(mm)
+  wings = [tip + back * 1.5 + back.perpendicular(), tip, tip + back * 1.5 - back.perpendicular()]
+  """
+    <polyline points="{coordinates(wings.map(at => Point.nearest(at)))}"/>
+    """
+}
+
+// The number stands beside its post, on the outside of the bend.
+fn order_badge(shown: Layout, bend: Bend, order: Int) -> Html {
+  center = shown.posts[bend.post].vector()
+  outward = (bend.arc[bend.arc.size / 2].vector() - center).normalize_or_zero()
+  at = Point.nearest(center + outward * 8.0 * F64(mm))
+  """
+    <g class="order"><circle cx="{at.x}" cy="{at.y}" r="210" fill="white" stroke="{red}" stroke-width="35"/><text x="{at.x}" y="{at.y + 105}" font-size="300" font-weight="bold" text-anchor="middle" fill="{red}">{order}</text></g>
+
+    """
+}
+
+fn decoy_shading(decoy: Loop) -> Html {
+  """
+    <polygon class="decoy" points="{coordinates(decoy.ring)}" fill="#f9e29a"/>
+    """
+}
+
+fn decoy_note(decoys: [Loop]) -> Text {
+  if decoys.is_empty() { return "" }
+  fooling = Set.of(decoys.flat_map(decoy => decoy.posts)).keys().sorted()
+  subject = if decoys.size == 1 { "The shaded loop catches" } else { "The shaded loops catch" }
+  "{subject} nothing: the hose slips right past {puzzle.letters(fooling)}."
 }
 
 fn post_mark(shown: Layout, post: Size, fill: Str, text: Str) -> Html {

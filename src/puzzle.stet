@@ -74,5 +74,7 @@ fn tease_count(layout: Layout, answer: [Size]) -> Int {
 // Posts are lettered from west to east.
 pub fn letter(post: Size) -> Str { "ABCDEFGHIJKLMNOPQRSTUVWXYZ"[post..post + 1] }
 
-// The answer as the book prints it, such as "C, A, E".
-pub fn Puzzle.answer_text(self) -> Text { @tight.answer().map(post => letter(post)).join(", ") }
+// Lists posts as the book prints them, such as "C, A, E".
+pub fn letters(posts: [Size]) -> Text { posts.map(post => letter(post)).join(", ") }
+
+pub fn Puzzle.answer_text(self) -> Text { letters(@tight.answer()) }
