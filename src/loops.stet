@@ -1,5 +1,4 @@
 // Finds where a hose crosses itself, and the posts that its loops go around.
-import ./layout { Layout }
 import ./passes
 import ./plane { Point, rightness }
 
@@ -18,6 +17,7 @@ pub fn crossings(hose: [Point]) -> List<Crossing> {
   for later in 2..hose.size - 1 {
     for earlier in 0..later - 1 {
       (a, b, c, d) = (hose[earlier], hose[earlier + 1], hose[later], hose[later + 1])
+      if max(a.x, b.x) < min(c.x, d.x) or max(c.x, d.x) < min(a.x, b.x) { continue }
       if is_right(a, b, c, 1) != is_right(a, b, d, 1)
           and is_right(c, d, a, -1) != is_right(c, d, b, -1) {
         found.push(Crossing { earlier, later })
@@ -36,11 +36,10 @@ fn is_right(from: Point, to: Point, point: Point, nudge: Int) -> Bool {
 }
 
 // A piece of hose that comes back over its own start, and doesn't cross itself before that.
-// `posts` are those inside it.
-pub data Loop { ring: List<Point>, posts: List<Size> }
+pub data Loop { ring: List<Point> }
 
-pub fn loops(layout: Layout) -> List<Loop> {
-  every_crossing = crossings(layout.hose)
+pub fn loops(hose: [Point]) -> List<Loop> {
+  every_crossing = crossings(hose)
   innermost = every_crossing.filter(outer => {
     not every_crossing.any(inner => {
       inner != outer and outer.earlier <= inner.earlier and inner.later <= outer.later
@@ -48,29 +47,19 @@ pub fn loops(layout: Layout) -> List<Loop> {
   })
 
   innermost.map(crossing => {
-    var ring: List<Point> = [crossing.place(layout.hose)]
-    ring.extend(layout.hose[crossing.earlier + 1..crossing.later + 1])
+    var ring: List<Point> = [crossing.place(hose)]
+    ring.extend(hose[crossing.earlier + 1..crossing.later + 1])
     ring.push(ring[0])
-    Loop { posts: posts_inside(ring, layout.posts), ring }
+    Loop { ring }
   })
 }
 
 // A ring passes above a post an odd number of times just when the post is inside it.
-fn posts_inside(ring: [Point], posts: [Point]) -> List<Size> {
-  ring_passes = passes.record(posts, ring)
-  var inside = List<Size>()
-  for post in 0..posts.size {
-    if ring_passes.count(pass => pass.post == post and pass.side is :above) % 2 == 1 {
-      inside.push(post)
-    }
-  }
-
-  inside
+pub fn Loop.surrounds(self, post: Point) -> Bool {
+  passes.record([post], @ring).count(pass => pass.side is :above) % 2 == 1
 }
 
 // Whether the loop seems to hold some posts, though the tight hose touches none of them.
-pub fn Loop.catches_nothing(self, answer: [Size]) -> Bool {
-  claim result == (@posts.size > 0 and every post in @posts { not answer.has(post) })
-
-  not @posts.is_empty() and not @posts.any(post => answer.has(post))
+pub fn Loop.catches_nothing(self, posts: [Point], answer: [Size]) -> Bool {
+  posts.any(post => @surrounds(post)) and not answer.any(touched => @surrounds(posts[touched]))
 }

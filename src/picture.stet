@@ -1,7 +1,7 @@
 // Draws a puzzle as an SVG page, in the lawn's own units. It's meant to print well in gray too.
 import markup
 import ./layout { Layout, hose_width, lawn_height, lawn_width, post_radius }
-import ./loops { Loop }
+import ./loops
 import ./plane { Point, direction, mm }
 import ./puzzle { Level, Number, Puzzle }
 import ./tight { Bend }
@@ -47,14 +47,13 @@ pub fn key_page(solved: Puzzle) -> Text {
 
   badges = List.filled_by(answer.size, i => order_badge(shown, solved.tight.bends[i], i + 1))
   page("Pull the Hose Tight: Key", solved.level, solved.number, """
-    {solved.decoys.map(decoy => decoy_shading(decoy))}
+    {decoy_marks(solved)}
     {slack_hose(shown.hose, edge: "#a3c2a2", fill: "#d5e9cd")}
     {tight_hose(solved.tight.path)}
     {fittings(shown)}
     {posts}
     {badges}
     {caption(0, "The tight hose presses against the dark posts, in the order of their numbers.")}
-    {caption(1, decoy_note(solved.decoys))}
     <text id="answer" y="{lawn_height + 21 * mm}" font-size="420" font-weight="bold">Answer: {solved.answer_text()}</text>
     """)
 }
@@ -142,17 +141,13 @@ fn order_badge(shown: Layout, bend: Bend, order: Int) -> Html {
     """
 }
 
-fn decoy_shading(decoy: Loop) -> Html {
+fn decoy_marks(solved: Puzzle) -> Html {
+  decoy = solved.decoy else return ""
+  note = "The shaded loop catches nothing: the hose slips right past {puzzle.letters(solved.decoy_posts())}."
   """
-    <polygon class="decoy" points="{coordinates(decoy.ring)}" fill="#f9e29a"/>
+    <polygon id="decoy" points="{coordinates(decoy.ring)}" fill="#f9e29a"/>
+    {caption(1, note)}
     """
-}
-
-fn decoy_note(decoys: [Loop]) -> Text {
-  if decoys.is_empty() { return "" }
-  fooling = Set.of(decoys.flat_map(decoy => decoy.posts)).keys().sorted()
-  subject = if decoys.size == 1 { "The shaded loop catches" } else { "The shaded loops catch" }
-  "{subject} nothing: the hose slips right past {puzzle.letters(fooling)}."
 }
 
 fn post_mark(shown: Layout, post: Size, fill: Str, text: Str) -> Html {

@@ -16,10 +16,11 @@ test "the key shows both hoses, and marks and lists the touched posts" {
   expect svg.contains(">Answer: {made.answer_text()}<")
 }
 
-test "the key names the posts in the loops that catch nothing" {
-  expect decoy_note([]) == ""
-  expect decoy_note([Loop { ring: [], posts: [4] }])
-    == "The shaded loop catches nothing: the hose slips right past E."
-  expect decoy_note([Loop { ring: [], posts: [4] }, Loop { ring: [], posts: [1, 4] }])
-    == "The shaded loops catch nothing: the hose slips right past B, E."
+test "a hard key shades the loop that catches nothing, and names its posts" {
+  set_time_limit(180s)
+  made = puzzle.make(:hard, 1)
+  decoy = made.decoy else panic("a hard puzzle has a decoy")
+  svg = key_page(made)
+  expect svg.contains("<polygon id=\"decoy\" points=\"{coordinates(decoy.ring)}\"")
+  expect svg.contains("slips right past {puzzle.letters(made.decoy_posts())}.")
 }

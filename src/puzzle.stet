@@ -4,7 +4,7 @@ import ./hose
 import ./layout { Layout }
 import ./loops { Loop }
 import ./passes
-import ./plane { mm }
+import ./plane { Point, mm }
 import ./scatter
 import ./tight { Tight }
 
@@ -23,29 +23,47 @@ pub type Puzzle {
   pub readonly number: Number,
   pub readonly layout: Layout,
   pub readonly tight: Tight,
-  pub readonly decoys: List<Loop>,  // The loops that catch nothing.
+  pub readonly decoy: Loop?,  // The shortest loop that catches nothing.
 }
-  claim if @level is :hard { @decoys.size > 0 }
+  claim if @level is :hard { @decoy is not none }
+  claim if @decoy is some(found) { found.catches_nothing(@layout.posts, @tight.answer()) }
 
 // Laying a hose takes longer than scattering posts, so each hose gets many tries.
-const scatters_per_hose = 100
+const scatters_per_hose = 200
 
 // The same level and number always give the same puzzle.
 pub fn make(level: Level, number: Number) -> Puzzle {
   var rng = random.stream(number, Int(level))
   loop {
     slack = hose.lay(edit rng, level.hose_mm * mm)
-    if loops.loops(Layout { posts: [], hose: slack }).size < level.least_loops { continue }
+    its_loops = loops.loops(slack).sorted_by(found => found.ring.size)
+    if its_loops.size < level.least_loops { continue }
 
+    // Posts seldom fall into a decoy by chance, so a hard puzzle starts with one that has.
     spots = scatter.open_spots(edit rng, slack)
+    first_spots = spots.filter(spot => level is not :hard or is_lure(spot, slack, its_loops))
     for _ in 0..scatters_per_hose {
-      posts = scatter.pick_posts(edit rng, spots, level.post_count) else continue
-      if accept(level, number, Layout { posts, hose: copy slack }) is some(puzzle) { return puzzle }
+      first = rng.choice(first_spots) else break
+      posts = scatter.pick_posts(edit rng, first, spots, level.post_count) else continue
+      if accept(level, number, Layout { posts, hose: copy slack }, its_loops) is some(puzzle) {
+        return puzzle
+      }
     }
   }
 }
 
-fn accept(level: Level, number: Number, take layout: Layout) -> Puzzle? {
+// Whether a lone post at this spot would be inside a loop, and yet not wound by the hose.
+fn is_lure(spot: Point, slack: [Point], its_loops: [Loop]) -> Bool {
+  its_loops.any(found => found.surrounds(spot))
+    and passes.cancel(passes.record([spot], slack)).size == 1
+}
+
+fn accept(level: Level, number: Number, take layout: Layout, its_loops: [Loop]) -> Puzzle? {
+  // A loop with no post in it is plainly harmless, so more than one makes a dull puzzle.
+  if its_loops.count(found => not layout.posts.any(post => found.surrounds(post))) > 1 {
+    return none
+  }
+
   pulled = try tight.tighten(layout)
   answer = pulled.answer()
   if not (level.least_bends <= answer.size <= level.most_bends) { return none }
@@ -54,9 +72,9 @@ fn accept(level: Level, number: Number, take layout: Layout) -> Puzzle? {
   if Set.of(answer).size < answer.size { return none }
   if tease_count(layout, answer) < level.least_teases { return none }
 
-  decoys = loops.loops(layout).filter(found => found.catches_nothing(answer))
-  if level is :hard and decoys.is_empty() { return none }
-  Puzzle { level, number, layout, tight: pulled, decoys }
+  decoy = copy its_loops.first_where(found => found.catches_nothing(layout.posts, answer))
+  if level is :hard and decoy is none { return none }
+  Puzzle { level, number, layout, tight: pulled, decoy }
 }
 
 fn tease_count(layout: Layout, answer: [Size]) -> Int {
@@ -78,3 +96,13 @@ pub fn letter(post: Size) -> Str { "ABCDEFGHIJKLMNOPQRSTUVWXYZ"[post..post + 1] 
 pub fn letters(posts: [Size]) -> Text { posts.map(post => letter(post)).join(", ") }
 
 pub fn Puzzle.answer_text(self) -> Text { letters(@tight.answer()) }
+
+// The posts inside the loop that catches nothing.
+pub fn Puzzle.decoy_posts(self) -> List<Size> {
+  var inside = List<Size>()
+  for post, at in @layout.posts {
+    if @decoy is some(found) and found.surrounds(at) { inside.push(post) }
+  }
+
+  inside
+}

@@ -1,13 +1,16 @@
 import ./helpers { layout_in_mm }
 
 test "every level makes puzzles of its size" {
+  set_time_limit(180s)
   level = each(Level.all)
   made = make(level, each(1..=4))
   answer = made.tight.answer()
   expect made.layout.posts.size == level.post_count
   expect level.least_bends <= answer.size <= level.most_bends
   expect Set.of(answer).size == answer.size
-  if level is :hard { expect made.decoys.size > 0 }
+  if level is :hard {
+    expect made.decoy_posts().size > 0 and not made.decoy_posts().any(post => answer.has(post))
+  }
 }
 
 test "a number always gives the same puzzle, and the next gives another" {

@@ -21,7 +21,8 @@ pub fn open_spots(edit rng: Rng, hose: [Point]) -> List<Point> {
       y: rng.between(top_margin, lawn_height - top_margin),
     }
 
-    if F64(least_hose_distance) <= distance_to_hose(spot, hose) <= F64(greatest_hose_distance) {
+    // The hose's points are so close together that the nearest one will do.
+    if F64(least_hose_distance) <= distance_to_nearest(spot, hose) <= F64(greatest_hose_distance) {
       spots.push(spot)
     }
   }
@@ -29,21 +30,25 @@ pub fn open_spots(edit rng: Rng, hose: [Point]) -> List<Point> {
   spots
 }
 
-// The hose's points are so close together that the nearest one will do.
-fn distance_to_hose(spot: Point, hose: [Point]) -> F64 {
+fn distance_to_nearest(spot: Point, others: [Point]) -> F64 {
   var nearest = F64.infinity()
-  for at in hose { nearest = min(nearest, spot.distance_to(at)) }
+  for at in others { nearest = min(nearest, spot.distance_to(at)) }
   nearest
 }
 
-// Picks `count` of the spots, and lists them from west to east. Returns none if it runs out of
-// room.
-pub fn pick_posts(edit rng: Rng, spots: [Point], count: Size) -> List<Point>? {
-  var posts = List<Point>(), free = copy spots
+// Each post takes the loneliest of a few spots, so that they spread into the hose's tangles and
+// don't all crowd onto the open grass.
+const spots_per_post = 4
+
+// Picks `count` of the spots, and lists them from west to east. `first` is one of them. Returns
+// none if it runs out of room.
+pub fn pick_posts(edit rng: Rng, first: Point, spots: [Point], count: Size) -> List<Point>? {
+  var posts: List<Point> = [first], free = copy spots
   while posts.size < count {
-    post = try rng.choice(free)
-    posts.push(post)
+    post = posts[posts.size - 1]
     free.retain(spot => spot.x != post.x and spot.distance_to(post) >= F64(least_post_distance))
+    choices = rng.sample(free, min(spots_per_post, free.size))
+    posts.push(try choices.max_by(spot => distance_to_nearest(spot, posts)))
   }
 
   posts.sorted_by(post => post.x)
