@@ -1,10 +1,10 @@
 // Draws a puzzle as an SVG page, in the lawn's own units. It's meant to print well in gray too.
 import markup
+import math { tau }
 import ./layout { Layout, hose_width, lawn_height, lawn_width, post_radius }
 import ./loops
 import ./plane { Point, direction, mm }
 import ./puzzle { Level, Number, Puzzle }
-import ./tight { Bend }
 
 // The page's margins around the lawn.
 const side = 5 * mm
@@ -14,7 +14,8 @@ const page_width = lawn_width + 2 * side
 const page_height = header + lawn_height + footer
 
 const ink = "#26332a"
-const red = "#c8321e"
+const red = "#e0482f"
+const dark_red = "#7a1a0c"
 const post_top = "#fffdf5"
 const grass = "#f1f6e4"
 
@@ -45,7 +46,8 @@ pub fn key_page(solved: Puzzle) -> Text {
     }
   })
 
-  badges = List.filled_by(answer.size, i => order_badge(shown, solved.tight.bends[i], i + 1))
+  places = badge_places(solved)
+  badges = List.filled_by(places.size, i => order_badge(places[i], i + 1))
   page("Pull the Hose Tight: Key", solved.level, solved.number, """
     {decoy_marks(solved)}
     {slack_hose(shown.hose, edge: "#a3c2a2", fill: "#d5e9cd")}
@@ -108,35 +110,78 @@ fn slack_hose(hose: [Point], edge: Str, fill: Str) -> Html {
     """
 }
 
-// Each straight run has an arrow, which points away from the tap.
+// Each straight run is drawn again over what came before, so that its crossings can be followed,
+// and has an arrow that points away from the tap.
 fn tight_hose(path: [Point]) -> Html {
-  var arrows = List<Html>()
+  var runs = List<Html>()
   for i in 1..path.size {
-    if path[i - 1].distance_to(path[i]) > F64(12 * mm) { arrows.push(arrow(path[i - 1], path[i])) }
+    (from, to) = (path[i - 1], path[i])
+    length = from.distance_to(to)
+    if length < F64(mm) { continue }  // This is part of an arc.
+
+    inset = (to.vector() - from.vector()) / length * F64(edge_width)
+    run = [from, Point.nearest(from.vector() + inset), Point.nearest(to.vector() - inset), to]
+    runs.push(strand(run, dark_red, red))
+    runs.push(arrow(from, to))
   }
 
   """
-    <polyline id="tight" points="{coordinates(path)}" fill="none" stroke="{red}" stroke-width="{hose_width}" stroke-linejoin="round"/>
-    <g fill="none" stroke="white" stroke-width="45" stroke-linecap="round">{arrows}</g>
+    <g fill="none" stroke-linejoin="round">
+    <polyline id="tight" points="{coordinates(path)}" stroke="{dark_red}" stroke-width="{hose_width}"/>
+    <polyline points="{coordinates(path)}" stroke="{red}" stroke-width="{hose_width - 2 * edge_width}"/>
+    {runs}
+    </g>
     """
 }
 
 fn arrow(from: Point, to: Point) -> Html {
   tip = from.vector().mix(to.vector(), 0.5)
-  back = (from.vector() - to.vector()).normalize_or_zero() * 0.75 * F64(mm)
+  back = (from.vector() - to.vector()).normalize_or_zero() * 0.7 * F64(mm)
   wings = [tip + back * 1.5 + back.perpendicular(), tip, tip + back * 1.5 - back.perpendicular()]
   """
-    <polyline points="{coordinates(wings.map(at => Point.nearest(at)))}"/>
+    <polyline points="{coordinates(wings.map(at => Point.nearest(at)))}" stroke="white" stroke-width="45"/>
     """
 }
 
-// The number stands beside its post, on the outside of the bend.
-fn order_badge(shown: Layout, bend: Bend, order: Int) -> Html {
-  center = shown.posts[bend.post].vector()
-  outward = (bend.arc[bend.arc.size / 2].vector() - center).normalize_or_zero()
-  at = Point.nearest(center + outward * 8.0 * F64(mm))
+const badge_radius = 210
+const badge_distance = 8.4 * F64(mm)
+
+// Each bend's number stands beside its post: on the outside of the bend if there's room, and
+// otherwise as little way around the post as it takes.
+fn badge_places(solved: Puzzle) -> List<Point> {
+  var places = List<Point>()
+  for bend in solved.tight.bends {
+    center = solved.layout.posts[bend.post].vector()
+    outward = (bend.arc[bend.arc.size / 2].vector() - center).normalize_or_zero() * badge_distance
+    choices = [0, 1, -1, 2, -2, 3, -3, 4, -4, 5, -5, 6].map(twelfths => {
+      Point.nearest(center + outward.rotate(direction(F64(twelfths) * tau / 12.0)))
+    })
+
+    ample = F64(badge_radius + mm / 2)
+    best =
+      choices.min_by(at => -min(room_at(at, solved, places), ample)) else panic("there are choices")
+    places.push(best)
+  }
+
+  places
+}
+
+// The distance to the nearest thing that a badge shouldn't cover.
+fn room_at(at: Point, solved: Puzzle, badges: [Point]) -> F64 {
+  path = solved.tight.path
+  var room = F64(min(at.y, lawn_height - at.y))
+  for i in 1..path.size {
+    room = min(room, at.distance_to_segment(path[i - 1], path[i]) - F64(hose_width / 2))
+  }
+
+  for post in solved.layout.posts { room = min(room, at.distance_to(post) - F64(post_radius)) }
+  for badge in badges { room = min(room, at.distance_to(badge) - F64(badge_radius)) }
+  room
+}
+
+fn order_badge(at: Point, order: Int) -> Html {
   """
-    <g class="order"><circle cx="{at.x}" cy="{at.y}" r="210" fill="white" stroke="{red}" stroke-width="35"/><text x="{at.x}" y="{at.y + 105}" font-size="300" font-weight="bold" text-anchor="middle" fill="{red}">{order}</text></g>
+    <g class="order"><circle cx="{at.x}" cy="{at.y}" r="{badge_radius}" fill="white" stroke="{dark_red}" stroke-width="35"/><text x="{at.x}" y="{at.y + 105}" font-size="300" font-weight="bold" text-anchor="middle" fill="{dark_red}">{order}</text></g>
 
     """
 }
