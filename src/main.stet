@@ -15,15 +15,36 @@ type Command =
   | puzzle(number: Number, Output)  // draw the slack hose, as SVG
   | key(number: Number, Output)     // draw the tight hose over it, and mark the touched posts
   | answer(number: Number)          // print the posts where the tight hose bends, in order
+  | book(folder: cli.File, Book)    // save many puzzles with their keys, and print their answers
 
 data Output {
   out: cli.File?,  // save the picture here, and don't print it
 }
 
+data Book {
+  first: Number = 1,  // the number of the first puzzle
+  count: Count = 10,  // how many puzzles to make
+} where count - 1 <= Int.max_value() - first, "the last puzzle's number is too large"
+
+type Count = Int where it >= 1
+
 Options is cli.Cli { level as "-l --level", command as "COMMAND" }
 Output is cli.Cli { out as "-o --out FILE" }
+Book is cli.Cli { count as "-n --count" }
 
 fn Output.write(self, svg: Str) { io.save_or_print(@out?.path(), add => add(svg)) }
+
+// Each file's name has the level in it, so one folder can hold all three.
+fn save_book(folder: Path, level: Level, book: Book) {
+  io.make_folders(folder)
+  for i in 0..book.count {
+    made = puzzle.make(level, book.first + i)
+    name = "{level.name}-{made.number.zero_pad(3)}"
+    io.save("{folder}/{name}-puzzle.svg", picture.puzzle_page(level, made.number, made.layout))
+    io.save("{folder}/{name}-key.svg", picture.key_page(made))
+    Console.print("{name}: {made.answer_text()}")
+  }
+}
 
 fn run(options: Options) {
   match options.command {
@@ -33,6 +54,7 @@ fn run(options: Options) {
     }
     :key(number, output) => output.write(picture.key_page(puzzle.make(options.level, number)))
     :answer(number) => Console.print(puzzle.make(options.level, number).answer_text())
+    :book(folder, book) => save_book(folder.path(), options.level, book)
   }
 }
 

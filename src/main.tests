@@ -34,3 +34,23 @@ test "a picture that can't be saved is reported" with scenarios {
     expect result.exit_code == 1 and result.stderr.contains("no such file or folder")
   })
 }
+
+test "a book has the same pages and answers as the single commands give" with scenarios {
+  with_tool(() => {
+    result = run_command("book out/pages --first 9 --count 2 -l easy")
+    ninth = run_command("answer 9 -l easy").stdout
+    tenth = run_command("answer 10 -l easy").stdout
+    expect result == CommandResult { stdout: "easy-009: {ninth}easy-010: {tenth}" }
+    expect read_file("out/pages/easy-009-puzzle.svg") == run_command("puzzle 9 -l easy").stdout
+    expect read_file("out/pages/easy-010-key.svg") == run_command("key 10 -l easy").stdout
+    expect read_file("out/pages/easy-011-key.svg") is none
+  })
+}
+
+test "a book can't be empty, or run past the largest number" with scenarios {
+  with_tool(() => {
+    expect run_command("book out -n 0").exit_code == 2
+    expect run_command("book out --first {Int.max_value()} -n 2").exit_code == 2
+    expect run_command("book out --first {Int.max_value()} -n 1 -l easy").exit_code == 0
+  })
+}
