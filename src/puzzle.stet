@@ -25,6 +25,7 @@ pub type Puzzle {
   pub readonly tight: Tight,
   pub readonly decoy: Loop?,  // The shortest loop that catches nothing.
 }
+  claim @tight.fits(@layout)
   claim if @level is :hard { @decoy is not none }
   claim if @decoy is some(found) { found.catches_nothing(@layout.posts, @tight.answer()) }
 
@@ -33,6 +34,8 @@ const scatters_per_hose = 200
 
 // The same level and number always give the same puzzle.
 pub fn make(level: Level, number: Number) -> Puzzle {
+  claim result.level == level and result.number == number
+
   var rng = random.stream(number, Int(level))
   loop {
     slack = hose.lay(edit rng, level.hose_mm * mm)

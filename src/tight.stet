@@ -21,15 +21,18 @@ pub type Tight { pub readonly bends: List<Bend>, pub readonly path: List<Point> 
 // The posts where the hose bends, in order from the tap.
 pub fn Tight.answer(self) -> List<Size> { @bends.map(bend => bend.post) }
 
+// The hose has kept its ends, has jumped over no post, and grazes none.
+pub spec fn Tight.fits(self, layout: Layout) -> Bool {
+  @path.first() == layout.hose.first()
+    and @path.last() == layout.hose.last()
+    and is_same_winding(layout, @path)
+    and not grazes(layout, @bends)
+}
+
 // Pulls the hose tight, or returns none if it would barely graze a post. The posts must be far
 // enough from each other, and from the ends, for the hose to fit in between.
 pub fn tighten(layout: Layout) -> Tight? {
-  claim if result is some(tight) {
-    tight.path.first() == layout.tap() and tight.path.last() == layout.nozzle()
-  }
-
-  claim if result is some(tight) { is_same_winding(layout, tight.path) }
-  claim if result is some(tight) { not grazes(layout, tight.bends) }
+  claim if result is some(tight) { tight.fits(layout) }
 
   bends = wrap(layout, pull.bends(layout))
   if bends.any(bend => bend.turn < -rounding_error) { panic("the hose bends away from a post") }
