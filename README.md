@@ -39,7 +39,8 @@ is fair and suits the level, and `picture` draws it.
 - A hard puzzle has a loop with posts in it, and none of them is in the answer.
 
 **Only tested**
-- The measuring behind those checks: angles, gaps, and finding loops and what's inside them.
+- The measuring behind all of that: which side of a line a post is on, angles, gaps, and finding
+  loops and what's inside them.
 - That the answer is exactly the bends, in order. It's compared with a simulated rubber band on
   3,000 scribbles, and test/pictures.py solves 36 finished puzzles again from their SVG alone.
 - That the slack hose is smooth and easy to follow, that the pages show what was solved, and that the
