@@ -23,3 +23,11 @@ test "a tease is passed on both sides, and isn't in the answer" {
   expect tease_count(layout, []) == 1
   expect tease_count(layout, [0]) == 0
 }
+
+// test/same_puzzles.py pins many more, down to each point of the hose.
+test "puzzles keep the answers that have been printed" {
+  set_time_limit(180s)
+  expect make(:easy, 1).answer_text() == "A, E"
+  expect make(:medium, 1).answer_text() == "C, D, F"
+  expect make(:hard, 7).answer_text() == "I, K, H, G"  // The README's example.
+}

@@ -6,34 +6,12 @@ Points are complex numbers, in millimetres.
 """
 import cmath
 import math
-import os
 import random
-import subprocess
 import sys
-import xml.etree.ElementTree as xml
+
+from pages import Page, center, make_book, points
 
 TOUCHING = 4.3  # From the middle of a post to the middle of a hose that touches it.
-
-
-def points(element):
-    pairs = (pair.split(",") for pair in element.get("points").split())
-    return [complex(int(x), int(y)) / 100 for x, y in pairs]
-
-
-def center(mark):
-    return complex(int(mark[0].get("cx")), int(mark[0].get("cy"))) / 100
-
-
-class Page:
-    def __init__(self, path):
-        self.root = xml.parse(path).getroot()
-        marks = self.root.findall("*[@class='post']")
-        self.posts = {center(mark): mark[1].text for mark in marks}
-        self.dark = {mark[1].text for mark in marks if mark[1].get("fill") == "white"}
-        self.slack = points(self.find("slack")[1])
-
-    def find(self, name):
-        return self.root.find(f".//*[@id='{name}']")
 
 
 def angle(at, start, end):
@@ -129,13 +107,9 @@ def check(name, answer):
 
 count = int(sys.argv[1]) if len(sys.argv) > 1 else 12
 for level in ["easy", "medium", "hard"]:
-    command = [os.environ["PROGRAM"], "book", "book", "--level", level, "--count", str(count)]
-    lines = subprocess.run(command, check=True, stdout=subprocess.PIPE, text=True).stdout.splitlines()
-    assert len(lines) == count
-    for line in lines:
-        name, answer = line.split(": ")
+    for name, answer in make_book(level, 1, count):
         try:
-            check(name, answer.split(", "))
+            check(name, answer)
         except AssertionError:
             print(f"{name} is wrong", file=sys.stderr)
             raise
