@@ -5,6 +5,7 @@ Usage: pictures.py [PUZZLES_PER_LEVEL], with the program's path in $PROGRAM.
 Points are complex numbers, in millimetres.
 """
 import cmath
+import itertools
 import math
 import random
 import sys
@@ -25,6 +26,25 @@ def cross(a, b, c):
 def distance(point, a, b):
     share = min(max(((point - a) / (b - a)).real, 0), 1)
     return abs(a + (b - a) * share - point)
+
+
+def segments(line):
+    return list(zip(line, line[1:]))
+
+
+def crossings(line):
+    """Returns the earlier segment's position, the later one's, and the place, for each crossing."""
+    pieces = segments(line)
+    nudge = 1e-6 + 1e-9j  # So that a crossing at the very end of a segment is found once.
+    found = []
+    for later, (c, d) in enumerate(segments([at + nudge for at in line])):
+        for earlier, (a, b) in enumerate(pieces[: max(later - 1, 0)]):
+            if abs(a - c) > abs(b - a) + abs(d - c):
+                continue
+            if cross(a, b, c) * cross(a, b, d) < 0 and cross(c, d, a) * cross(c, d, b) < 0:
+                share = cross(a, b, c) / (cross(a, b, c) - cross(a, b, d))
+                found.append((earlier, later, c + (d - c) * share))
+    return found
 
 
 def rubber_band(hose, exact_posts):
@@ -69,6 +89,50 @@ def rubber_band(hose, exact_posts):
             for at, sweep in band[1:-1]]
 
 
+def colors_along(strand, strokes):
+    """Lists the colors that a reader meets by following the middle of a short strand."""
+    paint = [(a, b, float(stroke.get("stroke-width")) / 200, stroke.get("stroke"))
+             for stroke in reversed(strokes) for a, b in segments(points(stroke))
+             if abs(a - strand[len(strand) // 2]) < len(strand)]
+    walk = [a + (b - a) * tenths / 10 for a, b in segments(strand) for tenths in range(10)]
+    seen = (next(color for a, b, reach, color in paint if distance(at, a, b) < reach) for at in walk)
+    return [color for color, _ in itertools.groupby(seen)]
+
+
+def check_later_strand_is_on_top(page, slack_crossings):
+    strokes = list(page.find("slack"))
+    edge, fill = strokes[0].get("stroke"), strokes[1].get("stroke")
+    for earlier, later, _ in slack_crossings:
+        over = colors_along(page.slack[later - 3 : later + 5], strokes)
+        under = colors_along(page.slack[earlier - 3 : earlier + 5], strokes)
+        assert over == [fill], "the later strand is cut, so the hose may look knotted"
+        assert under == [fill, edge, fill, edge, fill], "the earlier strand doesn't go under"
+
+
+def check_tight_hose_can_be_followed(key, answer):
+    tight = points(key.find("tight"))
+    strokes = key.root.find("*/*[@id='tight']/..")
+    arrows = [points(stroke) for stroke in strokes if stroke.get("stroke") == "white"]
+    runs = [(a, b) for a, b in segments(tight) if abs(b - a) > 1]
+    assert len(arrows) == len(runs) == len(answer) + 1, "each run should have one arrow"
+    for (start, end), (wing, tip, other_wing) in zip(runs, arrows):
+        assert distance(tip, start, end) < 0.02, "an arrow is off its run"
+        pointing = tip - (wing + other_wing) / 2
+        assert abs(cmath.phase(pointing / (end - start))) < 0.05, "an arrow points the wrong way"
+
+    # A run is painted last as a wide edge and then a narrower fill, and both go over earlier runs.
+    paint = [(a, b, int(stroke.get("stroke-width"))) for stroke in strokes
+             if stroke.get("stroke") != "white" for a, b in segments(points(stroke))]
+
+    def last_coats(start, end):
+        middle = (start + end) / 2
+        return [i for i, (a, b, _) in enumerate(paint) if abs((a + b) / 2 - middle) < 0.02][-2:]
+
+    coats = [i for run in runs for i in last_coats(*run)]
+    assert coats == sorted(coats), "an earlier run is on top of a later one"
+    assert [paint[i][2] for i in coats] == [260, 190] * len(runs), "a run has no edge"
+
+
 def check(name, answer):
     puzzle, key = Page(f"book/{name}-puzzle.svg"), Page(f"book/{name}-key.svg")
     posts, slack, tight = puzzle.posts, puzzle.slack, points(key.find("tight"))
@@ -94,6 +158,11 @@ def check(name, answer):
         gap = min(distance(at, a, b) for a, b in zip(tight, tight[1:])) - TOUCHING
         assert abs(gap) < 0.05 if letter in answer else gap > 3.99, f"{letter} is grazed"
 
+    slack_crossings = crossings(slack)
+    check_later_strand_is_on_top(puzzle, slack_crossings)
+    check_later_strand_is_on_top(key, slack_crossings)
+    check_tight_hose_can_be_followed(key, answer)
+
     if name.startswith("hard"):
         ring = points(key.find("decoy"))
         start = slack.index(ring[1])
@@ -105,11 +174,12 @@ def check(name, answer):
         assert inside and not inside & set(answer), "the loop is empty, or catches a post"
 
 
-count = int(sys.argv[1]) if len(sys.argv) > 1 else 12
-for level in ["easy", "medium", "hard"]:
-    for name, answer in make_book(level, 1, count):
-        try:
-            check(name, answer)
-        except AssertionError:
-            print(f"{name} is wrong", file=sys.stderr)
-            raise
+if __name__ == "__main__":
+    count = int(sys.argv[1]) if len(sys.argv) > 1 else 12
+    for level in ["easy", "medium", "hard"]:
+        for name, answer in make_book(level, 1, count):
+            try:
+                check(name, answer)
+            except AssertionError:
+                print(f"{name} is wrong", file=sys.stderr)
+                raise
