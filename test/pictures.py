@@ -5,6 +5,7 @@ Usage: pictures.py [PUZZLES_PER_LEVEL], with the program's path in $PROGRAM.
 Points are complex numbers, in millimetres.
 """
 import cmath
+import collections
 import itertools
 import math
 import random
@@ -13,6 +14,14 @@ import sys
 from pages import Page, center, make_book, points
 
 TOUCHING = 4.3  # From the middle of a post to the middle of a hose that touches it.
+
+# From README.md and NOTES.md, and not from the program's own table.
+Level = collections.namedtuple("Level", "posts bends least_loops least_teases")
+LEVELS = {
+    "easy": Level(posts=6, bends=[2, 3], least_loops=0, least_teases=1),
+    "medium": Level(posts=9, bends=[3, 4, 5], least_loops=1, least_teases=2),
+    "hard": Level(posts=12, bends=[4, 5, 6, 7], least_loops=2, least_teases=3),
+}
 
 
 def angle(at, start, end):
@@ -89,6 +98,54 @@ def rubber_band(hose, exact_posts):
             for at, sweep in band[1:-1]]
 
 
+Loop = collections.namedtuple("Loop", "ring letters")
+
+
+def find_loops(page, slack_crossings):
+    """Returns each piece of hose that closes a ring, and doesn't cross itself on the way."""
+    loops = []
+    for earlier, later, place in slack_crossings:
+        if sum(earlier <= first and last <= later for first, last, _ in slack_crossings) == 1:
+            ring = [place, *page.slack[earlier + 1 : later + 1], place]
+            letters = [letter for at, letter in page.posts.items()
+                       if abs(sum(angle(at, a, b) for a, b in segments(ring))) > math.pi]
+            loops.append(Loop(ring, letters))
+    return loops
+
+
+def is_passed_on_both_sides(post, hose):
+    is_above = {a.imag < post.imag for a, b in segments(hose)
+                if (a.real < post.real) != (b.real < post.real)}
+    return len(is_above) == 2
+
+
+def check_level(level, puzzle, answer, loops):
+    west_to_east = [puzzle.posts[at] for at in sorted(puzzle.posts, key=lambda at: at.real)]
+    assert west_to_east == list("ABCDEFGHIJKL"[: level.posts]), "the wrong posts or letters"
+    assert len(answer) in level.bends, "too few bends, or too many"
+    assert len(set(answer)) == len(answer), "a post is in the answer twice"
+    assert len(loops) >= level.least_loops, "too few loops"
+    assert sum(not loop.letters for loop in loops) <= 1, "too many empty loops"
+    teases = [letter for at, letter in puzzle.posts.items()
+              if letter not in answer and is_passed_on_both_sides(at, puzzle.slack)]
+    assert len(teases) >= level.least_teases, "too few teases"
+
+
+def check_shaded_loop(key, decoys):
+    notes = [text.text for text in key.root.findall("{*}text") if "loop" in text.text]
+    if not decoys:
+        assert key.find("decoy") is None and not notes, "no loop should be shaded"
+        return
+
+    shortest = min(decoys, key=lambda loop: len(loop.ring))
+    assert key.find("decoy") is not None, "a loop that catches nothing isn't shaded"
+    shaded = points(key.find("decoy"))
+    assert shaded[1:-1] == shortest.ring[1:-1], "the wrong loop is shaded"
+    assert shaded[0] == shaded[-1] and abs(shaded[0] - shortest.ring[0]) < 0.02, "it's open"
+    letters = ", ".join(shortest.letters)
+    assert notes == [f"The shaded loop catches nothing: the hose slips right past {letters}."]
+
+
 def colors_along(strand, strokes):
     """Lists the colors that a reader meets by following the middle of a short strand."""
     paint = [(a, b, float(stroke.get("stroke-width")) / 200, stroke.get("stroke"))
@@ -163,21 +220,18 @@ def check(name, answer):
     check_later_strand_is_on_top(key, slack_crossings)
     check_tight_hose_can_be_followed(key, answer)
 
-    if name.startswith("hard"):
-        ring = points(key.find("decoy"))
-        start = slack.index(ring[1])
-        end = start + len(ring) - 2
-        assert slack[start:end] == ring[1:-1], "the loop isn't part of the hose"
-        assert all(distance(ring[0], slack[i - 1], slack[i]) < 0.02 for i in (start, end)), "it's open"
-        inside = {letter for at, letter in posts.items()
-                  if abs(sum(angle(at, a, b) for a, b in zip(ring, ring[1:]))) > math.pi}
-        assert inside and not inside & set(answer), "the loop is empty, or catches a post"
+    level = name.split("-")[0]
+    loops = find_loops(puzzle, slack_crossings)
+    decoys = [loop for loop in loops if loop.letters and not set(loop.letters) & set(answer)]
+    assert decoys or level != "hard", "every loop is empty, or catches a post"
+    check_level(LEVELS[level], puzzle, answer, loops)
+    check_shaded_loop(key, decoys)
 
 
 if __name__ == "__main__":
-    count = int(sys.argv[1]) if len(sys.argv) > 1 else 12
-    for level in ["easy", "medium", "hard"]:
-        for name, answer in make_book(level, 1, count):
+    # A hard puzzle takes far longer to make than the others.
+    for level, count in [("easy", 60), ("medium", 60), ("hard", 12)]:
+        for name, answer in make_book(level, 1, int(sys.argv[1]) if sys.argv[1:] else count):
             try:
                 check(name, answer)
             except AssertionError:
