@@ -9,6 +9,7 @@ import collections
 import itertools
 import math
 import random
+import re
 import sys
 
 from pages import Page, center, make_book, points
@@ -146,6 +147,48 @@ def check_shaded_loop(key, decoys):
     assert notes == [f"The shaded loop catches nothing: the hose slips right past {letters}."]
 
 
+def check_slack_hose_is_easy_to_follow(page, slack_crossings):
+    slack, places = page.slack, [place for _, _, place in slack_crossings]
+    steps = [b - a for a, b in segments(slack)]
+    assert all(abs(cmath.phase(b / a)) < math.radians(7) for a, b in segments(steps)), "a kink"
+    assert all(4 < at.real < 176 and 4 < at.imag < 126 for at in slack), "it's off the lawn"
+    assert all(slack[0].real < at.real < slack[-1].real for at in slack[1:-1]), "it rounds an end"
+    assert all(abs(post - at) > TOUCHING + 2 for post in page.posts for at in slack), "a post is crowded"
+    assert all(abs(a - b) > 6 for a, b in itertools.combinations(places, 2)), "crossings are crowded"
+    for earlier, later, _ in slack_crossings:
+        assert 40 < abs(math.degrees(cmath.phase(steps[later] / steps[earlier]))) < 140, "it's shallow"
+    for later, at in enumerate(slack):
+        if any(abs(at - other) < 5 for other in slack[: max(later - 20, 0)]):
+            assert any(abs(at - place) < 9 for place in places), "strands run side by side"
+
+
+def check_posts_leave_room(page):
+    """The program only measures the straight runs for grazing, so the curves rely on this."""
+    for a, b in itertools.combinations([*page.posts, page.slack[0], page.slack[-1]], 2):
+        least = 2 * TOUCHING + 4 if a in page.posts and b in page.posts else 2 * TOUCHING
+        assert abs(a - b) > least, "there's no room for the hose beside a post"
+
+
+def check_puzzle_gives_nothing_away(puzzle):
+    marks = puzzle.root.findall("*[@class='post']")
+    looks = {str([(part.tag, key, value) for part in mark.iter() for key, value in part.items()
+                  if key not in ("x", "y", "cx", "cy")]) for mark in marks}
+    assert len(looks) == 1 and not puzzle.dark, "some posts stand out"
+    assert all(puzzle.find(name) is None for name in ["tight", "decoy", "answer"]), "it's the key"
+    words = " ".join(text for part in puzzle.root if part not in marks for text in part.itertext())
+    assert not re.search(r"\b[A-L]\b", words), "the text names a post"
+
+
+def check_numbers(key, answer):
+    badges = key.root.findall("*[@class='order']")
+    places, tight = [center(badge) for badge in badges], points(key.find("tight"))
+    assert [badge[1].text for badge in badges] == [str(i + 1) for i in range(len(answer))]
+    for at, letter in zip(places, answer):
+        assert key.posts[min(key.posts, key=lambda post: abs(post - at))] == letter, "a wrong number"
+        assert all(distance(at, a, b) > 2.1 + 1.3 for a, b in segments(tight)), "it hides the hose"
+    assert all(abs(a - b) > 2 * 2.1 for a, b in itertools.combinations(places, 2)), "numbers overlap"
+
+
 def colors_along(strand, strokes):
     """Lists the colors that a reader meets by following the middle of a short strand."""
     paint = [(a, b, float(stroke.get("stroke-width")) / 200, stroke.get("stroke"))
@@ -194,17 +237,14 @@ def check(name, answer):
     puzzle, key = Page(f"book/{name}-puzzle.svg"), Page(f"book/{name}-key.svg")
     posts, slack, tight = puzzle.posts, puzzle.slack, points(key.find("tight"))
     assert (key.posts, key.slack) == (posts, slack), "the key is for another puzzle"
-    assert not puzzle.dark and puzzle.find("tight") is None, "the puzzle gives itself away"
     assert (tight[0], tight[-1]) == (slack[0], slack[-1]), "an end has moved"
-    assert all(abs(post - at) > TOUCHING + 2 for post in posts for at in slack), "a post is crowded"
+    check_puzzle_gives_nothing_away(puzzle)
+    check_posts_leave_room(puzzle)
 
     bends = rubber_band(slack, posts)
     assert answer == [letter for letter, _ in bends], f"the answer should be {bends}"
     assert key.find("answer").text == "Answer: " + ", ".join(answer) and key.dark == set(answer)
-    badges = key.root.findall("*[@class='order']")
-    numbered = [(badge[1].text, posts[min(posts, key=lambda at: abs(at - center(badge)))])
-                for badge in badges]
-    assert numbered == [(str(i + 1), letter) for i, letter in enumerate(answer)], "a wrong number"
+    check_numbers(key, answer)
 
     drawn = rubber_band(tight, posts)
     assert [letter for letter, _ in drawn] == answer, "the tight hose jumped a post"
@@ -216,6 +256,7 @@ def check(name, answer):
         assert abs(gap) < 0.05 if letter in answer else gap > 3.99, f"{letter} is grazed"
 
     slack_crossings = crossings(slack)
+    check_slack_hose_is_easy_to_follow(puzzle, slack_crossings)
     check_later_strand_is_on_top(puzzle, slack_crossings)
     check_later_strand_is_on_top(key, slack_crossings)
     check_tight_hose_can_be_followed(key, answer)
