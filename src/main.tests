@@ -54,3 +54,30 @@ test "a book can't be empty, or run past the largest number" with scenarios {
     expect run_command("book out --first {Int.max_value()} -n 1 -l easy").exit_code == 0
   })
 }
+
+test "key draws the answer, and puzzle doesn't" with scenarios {
+  with_tool(() => {
+    expect run_command("key 1").stdout.contains(">Answer: C, D, F<")
+    expect run_command("puzzle 1").stdout.contains(">Answer:<")
+  })
+}
+
+test "a book has puzzles 1 to 10 by default, and saving replaces a file" with scenarios {
+  with_tool(() => {
+    expect run_command("book out -l easy").stdout.lines().map(line => line[..8]).join(" ")
+      == "easy-001 easy-002 easy-003 easy-004 easy-005 easy-006 easy-007 easy-008 easy-009 easy-010"
+    first_key = read_file("out/easy-001-key.svg")
+    expect run_command("key 2 -l easy -o out/easy-001-key.svg") == CommandResult {}
+    expect read_file("out/easy-001-key.svg") == read_file("out/easy-002-key.svg")
+    expect run_command("book out -l easy -n 1").exit_code == 0
+    expect read_file("out/easy-001-key.svg") == first_key
+  })
+}
+
+test "a book that can't be saved is reported, and prints no answers" with scenarios {
+  with_tool(() => {
+    scenarios.write_file("out", "a file is in the folder's place")
+    result = run_command("book out -l easy -n 1")
+    expect result.exit_code == 1 and result.stdout == "" and result.stderr.starts_with("hose: ")
+  })
+}
