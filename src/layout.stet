@@ -20,4 +20,8 @@ pub fn Layout.tap(self) -> Point { @hose[0] }
 pub fn Layout.nozzle(self) -> Point { @hose[@hose.size - 1] }
 
 // The passes that are left when those that undo each other have been cancelled.
-pub fn Layout.windings(self) -> List<passes.Pass> { passes.cancel(passes.record(@posts, @hose)) }
+pub fn Layout.windings(self) -> List<passes.Pass> {
+  claim result == passes.cancelled(passes.recorded(@posts, @hose))
+
+  passes.cancel(passes.record(@posts, @hose))
+}

@@ -21,29 +21,95 @@ pub fn run_eastward(posts: [Point]) -> Bool {
 // of it, so a hose that stops on the line still crosses it only once.
 pub fn record(posts: [Point], hose: [Point]) -> List<Pass> {
   require run_eastward(posts)
+  claim result == recorded(posts, hose)
 
   var passes = List<Pass>()
   for i in 1..hose.size {
-    from = hose[i - 1]
-    to = hose[i]
-    for post, at in posts {
-      if from.x < at.x <= to.x {
-        passes.push(Pass { post, side: side_of(at, from, to), heading: :east })
-      }
-    }
+    invariant passes == recorded(posts, hose[..min(i, hose.size)])
 
-    for post, at in reverse posts {
-      if to.x < at.x <= from.x {
-        passes.push(Pass { post, side: side_of(at, to, from), heading: :west })
-      }
-    }
+    record_run(edit passes, posts, hose[i - 1], hose[i])
   }
 
   passes
 }
 
+fn record_run(edit passes: List<Pass>, posts: [Point], from: Point, to: Point) {
+  proved require are_in_order(posts)
+  claim passes == old passes + passes_of_run(posts, from, to)
+
+  spec start = strip_of(posts, from)
+  spec end = strip_of(posts, to)
+  proof strips_lie_between_posts(posts, from)
+  proof strips_lie_between_posts(posts, to)
+  for post, at in posts {
+    invariant passes == old passes + crossed(posts, from, to, start, max(start, min(post, end)))
+
+    if from.x < at.x <= to.x {
+      passes.push(Pass { post, side: side_of(at, from, to), heading: :east })
+    }
+  }
+
+  for post, at in reverse posts {
+    invariant passes == old passes + crossed(posts, from, to, start, max(end, min(post, start)))
+
+    if to.x < at.x <= from.x {
+      passes.push(Pass { post, side: side_of(at, to, from), heading: :west })
+    }
+  }
+}
+
 fn side_of(post: Point, west: Point, east: Point) -> Side {
+  claim result == side_passed(post, west, east)
+
   if rightness(west, east, post) > 0 { :above } else { :below }
+}
+
+// The passes of each straight run of the hose, one run after another.
+pub spec fn recorded(posts: [Point], hose: [Point]) -> [Pass] {
+  if hose.size < 2 { return [] }
+  earlier = hose[..hose.size - 1]
+  recorded(posts, earlier) + passes_of_run(posts, hose[hose.size - 2], hose[hose.size - 1])
+}
+
+pub spec fn passes_of_run(posts: [Point], from: Point, to: Point) -> [Pass] {
+  crossed(posts, from, to, strip_of(posts, from), strip_of(posts, to))
+}
+
+// The posts' lines cut the page into strips, which are numbered from 0 in the west.
+pub spec fn strip_of(posts: [Point], point: Point) -> Int { posts.count(post => post.x <= point.x) }
+
+// To get from strip `start` to strip `end`, a run passes each post in between, the nearest first.
+spec fn crossed(posts: [Point], from: Point, to: Point, start: Int, end: Int) -> [Pass] {
+  decreases (end - start).abs()
+
+  if start == end { return [] }
+  post = Size.of(if start < end { end - 1 } else { end }) else return []
+  at = posts.get(post) else return []
+  if start < end {
+    crossed(posts, from, to, start, end - 1)
+      + [Pass { post, side: side_passed(at, from, to), heading: :east }]
+  } else {
+    crossed(posts, from, to, start, end + 1)
+      + [Pass { post, side: side_passed(at, to, from), heading: :west }]
+  }
+}
+
+// Where a run meets the post's line, its y is the average of its ends', weighted by nearness.
+spec fn side_passed(post: Point, west: Point, east: Point) -> Side {
+  (west_weight, east_weight) = (east.x - post.x, post.x - west.x)
+  weighted_y = west_weight * west.y + east_weight * east.y
+  if weighted_y < (west_weight + east_weight) * post.y { :above } else { :below }
+}
+
+pub spec fn are_in_order(posts: [Point]) -> Bool {
+  posts.size <= 1 << 56 and every i in 1..posts.size { posts[i - 1].x < posts[i].x }
+}
+
+pub proof fn strips_lie_between_posts(posts: [Point], point: Point) {
+  require are_in_order(posts)
+  claim every i, post in posts { (post.x <= point.x) == (i < strip_of(posts, point)) }
+
+  if posts.size > 0 { strips_lie_between_posts(posts[..posts.size - 1], point) }
 }
 
 // Whether this pass goes back the way that `earlier` came.

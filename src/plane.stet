@@ -11,7 +11,14 @@ pub data Point { x: Int, y: Int }
 // Positive if `point` is on the right hand of someone who walks from `from` to `to`, negative if
 // it's on their left, and 0 if it's in line. Its size grows with the distance from that line.
 pub fn rightness(from: Point, to: Point, point: Point) -> Int {
+  claim result == twice_area(from, to, point)
+
   (to.x - from.x) * (point.y - from.y) - (to.y - from.y) * (point.x - from.x)
+}
+
+// The shoelace formula for a triangle. It's positive if the corners go clockwise on the page.
+pub spec fn twice_area(a: Point, b: Point, c: Point) -> Int {
+  (a.x * b.y - b.x * a.y) + (b.x * c.y - c.x * b.y) + (c.x * a.y - a.x * c.y)
 }
 
 pub fn Point.vector(self) -> Vec2<F64> { vec2(F64(@x), F64(@y)) }
