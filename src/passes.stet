@@ -4,7 +4,9 @@
 // it crosses that line, either above the post or below it. Two hoses with the same ends can be
 // slid onto each other, with no jump over a post, just when they have the same passes left after
 // cancelling.
-import ./plane { Point, rightness }
+part proofs/sliding
+
+import ./plane { Point, rightness, twice_area }
 
 pub type Side = above | below
 pub type Heading = east | west
