@@ -22,6 +22,8 @@ pub fn Layout.nozzle(self) -> Point { @hose[@hose.size - 1] }
 // The passes that are left when those that undo each other have been cancelled.
 pub fn Layout.windings(self) -> List<passes.Pass> {
   claim result == passes.cancelled(passes.recorded(@posts, @hose))
+  claim passes.is_walk(result, 0, @posts.size)
 
+  proof passes.windings_are_a_walk(@posts, @hose)
   passes.cancel(passes.record(@posts, @hose))
 }

@@ -4,7 +4,7 @@
 // it crosses that line, either above the post or below it. Two hoses with the same ends can be
 // slid onto each other, with no jump over a post, just when they have the same passes left after
 // cancelling.
-part proofs/sliding
+part proofs/sliding, proofs/walks
 
 import ./plane { Point, rightness, twice_area }
 
@@ -169,4 +169,21 @@ pub proof fn detours_are_ignored(before: [Pass], out: Pass, back: Pass, after: [
   if after.size > 0 {
     detours_are_ignored(before, out, back, after[..after.size - 1])
   }
+}
+
+// The strip that the hose is in just before this pass, and just after it.
+pub spec fn Pass.leaves(self) -> Int {
+  if @heading is :east { @post } else { @post + 1 }
+}
+
+pub spec fn Pass.enters(self) -> Int {
+  if @heading is :east { @post + 1 } else { @post }
+}
+
+// The passes lead from strip `start` to strip `end`, and skip no strip on the way.
+pub spec fn is_walk(passes: [Pass], start: Int, end: Int) -> Bool {
+  if passes.size == 0 { return start == end }
+  passes[0].leaves() == start
+    and passes[passes.size - 1].enters() == end
+    and every i in 1..passes.size { passes[i - 1].enters() == passes[i].leaves() }
 }
