@@ -151,7 +151,7 @@ const badge_distance = 8.4 * F64(mm)
 fn badge_places(solved: Puzzle) -> List<Point> {
   var places = List<Point>()
   for bend in solved.tight.bends {
-    center = solved.layout.posts[bend.post].vector()
+    center = bend.visit.at.vector()
     outward = (bend.arc[bend.arc.size / 2].vector() - center).normalize_or_zero() * badge_distance
     choices = [0, 1, -1, 2, -2, 3, -3, 4, -4, 5, -5, 6].map(twelfths => {
       Point.nearest(center + outward.rotate(direction(F64(twelfths) * tau / 12.0)))

@@ -1,5 +1,7 @@
 // Points on the page. They are whole numbers, so that which side of a line a point is on has an
 // exact answer, and the picture shows the very points that were solved.
+part proofs/nearness
+
 import vectors { Vec2, vec2 }
 
 // Lengths are in hundredths of a printed millimetre.
@@ -38,4 +40,36 @@ pub fn Point.distance_to_segment(self, from: Point, to: Point) -> F64 {
   offset = @vector() - from.vector()
   share = (offset.dot(along) / along.length_squared()).clamp(0.0, 1.0)
   (offset - along * share).length()
+}
+
+// The dot product of the ways from this point to `a` and to `b`.
+pub fn Point.dot(self, a: Point, b: Point) -> Int {
+  (a.x - @x) * (b.x - @x) + (a.y - @y) * (b.y - @y)
+}
+
+// Whether the whole segment is at least `distance` away. Unlike `distance_to_segment`, it's exact.
+pub fn Point.is_clear_of(self, from: Point, to: Point, distance: Size) -> Bool {
+  claim result == @keeps_clear_of(from, to, distance)
+
+  proof the_nearest_point_decides(self, from, to, distance)
+  least = distance * distance
+  if from.dot(self, to) <= 0 { return @dot(from, from) >= least }
+  if to.dot(self, from) <= 0 { return @dot(to, to) >= least }
+  area = rightness(from, to, self)
+  area * area >= least * from.dot(to, to)
+}
+
+// A fraction of the way along a segment.
+spec data Share { part: Int, whole: Int }
+
+pub spec fn Point.keeps_clear_of(self, from: Point, to: Point, distance: Int) -> Bool {
+  every share: Share { not @is_near(from, to, share, distance) }
+}
+
+// Lengths are multiplied by `share.whole`, to keep them whole numbers.
+spec fn Point.is_near(self, from: Point, to: Point, share: Share, distance: Int) -> Bool {
+  east = (from.x - @x) * share.whole + (to.x - from.x) * share.part
+  down = (from.y - @y) * share.whole + (to.y - from.y) * share.part
+  reach = distance * share.whole
+  0 <= share.part <= share.whole and east * east + down * down < reach * reach
 }

@@ -13,3 +13,10 @@ test "the distance to a segment is to its nearest point, which may be an end" {
   expect Point { x: -3, y: 4 }.distance_to_segment(origin, east) == 5.0
   expect east.distance_to_segment(origin, origin) == 4.0
 }
+
+test "a segment that is exactly the distance away is clear" {
+  (point, distance) =
+    each((Point { x: 2, y: 3 }, 3), (Point { x: 7, y: 4 }, 5), (Point { x: -3, y: 4 }, 5))
+  expect point.is_clear_of(origin, east, distance)
+  expect not point.is_clear_of(origin, east, distance + 1)
+}

@@ -1,32 +1,33 @@
 // The tight hose as it's drawn: straight runs, joined by arcs around posts that have a thickness.
+part grazing
+
 import math { pi }
 import ./layout { Layout, touching_distance }
 import ./passes
-import ./plane { Point, direction, mm }
+import ./plane { Point, direction, mm, rightness, twice_area }
 import ./pull { Visit }
-
-// A post is barely grazed if the hose turns less than this at it, or misses it by less than this.
-const least_turn = 25.0 * pi / 180.0
-const least_gap = 4 * mm
 
 // An arc is drawn as straight pieces that each turn by about this angle.
 const arc_step = pi / 24.0
 
 // `turn` is the angle that the hose would turn through if the post were thin. Around a thick post
 // it's never less, so the answer doesn't depend on how thick a reader imagines the posts.
-pub data Bend { post: Size, turn: F64, arc: List<Point> } where arc.size >= 2
+pub data Bend { visit: Visit, turn: F64, arc: List<Point> } where arc.size >= 2
 
 pub type Tight { pub readonly bends: List<Bend>, pub readonly path: List<Point> }
 
 // The posts where the hose bends, in order from the tap.
-pub fn Tight.answer(self) -> List<Size> { @bends.map(bend => bend.post) }
+pub fn Tight.answer(self) -> List<Size> { @bends.map(bend => bend.visit.post) }
 
-// The hose has kept its ends, has jumped over no post, and grazes none.
+// The rules for a tight hose. They're written apart from the code that keeps them, with the limits
+// that NOTES.md gives.
 pub spec fn Tight.fits(self, layout: Layout) -> Bool {
-  @path.first() == layout.hose.first()
-    and @path.last() == layout.hose.last()
-    and is_same_winding(layout, @path)
-    and not grazes(layout, @bends)
+  @path == [layout.tap()] + @bends.flat_map(bend => bend.arc) + [layout.nozzle()]
+    and passes.cancelled(passes.recorded(layout.posts, @path))
+      == passes.cancelled(passes.recorded(layout.posts, layout.hose))
+    and pull.are_the_bends(@bends.map(bend => bend.visit), layout)
+    and (every i in 0..@bends.size { turns_plainly(layout, @bends, i) })
+    and every run in 0..=@bends.size { misses_plainly(layout, @bends, run) }
 }
 
 // Pulls the hose tight, or returns none if it would barely graze a post. The posts must be far
@@ -51,37 +52,13 @@ fn is_same_winding(layout: Layout, path: [Point]) -> Bool {
   passes.cancel(passes.record(layout.posts, path)) == layout.windings()
 }
 
-fn grazes(layout: Layout, bends: [Bend]) -> Bool {
-  if bends.any(bend => bend.turn < least_turn) { return true }
-
-  // A post that is touched at one place can still be grazed at another, so each run is tested.
-  for run in 0..=bends.size {
-    (from, leaving) = if bends.get(run - 1) is some(bend) {
-      (bend.arc[bend.arc.size - 1], layout.posts[bend.post])
-    } else {
-      (layout.tap(), layout.tap())
-    }
-
-    (to, reaching) = if bends.get(run) is some(bend) {
-      (bend.arc[0], layout.posts[bend.post])
-    } else {
-      (layout.nozzle(), layout.nozzle())
-    }
-
-    for post in layout.posts {
-      if post == leaving or post == reaching { continue }
-      if post.distance_to_segment(from, to) < F64(touching_distance + least_gap) { return true }
-    }
-  }
-
-  false
-}
-
 // A circle that the middle of the hose follows. The radius is negative if the circle is on the
 // hose's left, and 0 at an end.
 type Pulley { center: Point, radius: F64 }
 
 fn wrap(layout: Layout, visits: [Visit]) -> List<Bend> {
+  claim result.map(bend => bend.visit) == visits
+
   var pulleys: List<Pulley> = [Pulley { center: layout.tap(), radius: 0.0 }]
   for visit in visits {
     pulleys.push(Pulley { center: visit.at, radius: F64(visit.hand.sign * touching_distance) })
@@ -92,6 +69,8 @@ fn wrap(layout: Layout, visits: [Visit]) -> List<Bend> {
   var bends = List<Bend>()
   var heading = slant(pulleys[0], pulleys[1])  // From one center to the next.
   for i, visit in visits {
+    invariant bends.map(bend => bend.visit) == visits[..i]
+
     (before, here, after) = (pulleys[i], pulleys[i + 1], pulleys[i + 2])
 
     // Each pass after the first is another half turn.
@@ -99,11 +78,7 @@ fn wrap(layout: Layout, visits: [Visit]) -> List<Bend> {
     turn = F64(visit.pass_count - 1) * pi + sign * (slant(here, after) - slant(before, here))
     arriving = heading + lean(before, here)
     heading += sign * turn
-    bends.push(Bend {
-      post: visit.post,
-      turn,
-      arc: here.arc(arriving, heading + lean(here, after)),
-    })
+    bends.push(Bend { visit, turn, arc: here.arc(arriving, heading + lean(here, after)) })
   }
 
   bends

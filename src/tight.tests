@@ -60,6 +60,7 @@ test "the drawn hose has no kinks, and touches just the posts in the answer, in 
       expect arriving.dot(leaving) > 0.97
     }
 
+    expect tight.bends.all(bend => bend.turn >= 25.0.to_radians())
     touched.dedup()
     expect touched == tight.answer()
   }
