@@ -1,6 +1,6 @@
 // Finds where a hose crosses itself, and the posts that its loops go around.
 import ./passes
-import ./plane { Point, rightness }
+import ./plane { Point, rightness, twice_area }
 
 // Two segments that cross, each named by the position of the point that it starts from.
 pub data Crossing { earlier: Size, later: Size } where earlier < later
@@ -56,10 +56,40 @@ pub fn loops(hose: [Point]) -> List<Loop> {
 
 // A ring passes above a post an odd number of times just when the post is inside it.
 pub fn Loop.surrounds(self, post: Point) -> Bool {
+  claim result == @holds(post)
+
+  proof passes_above_are_counted(@ring, post)
   passes.record([post], @ring).count(pass => pass.side is :above) % 2 == 1
 }
 
 // Whether the loop seems to hold some posts, though the tight hose touches none of them.
 pub fn Loop.catches_nothing(self, posts: [Point], answer: [Size]) -> Bool {
+  claim result == @is_decoy(posts, answer)
+
   posts.any(post => @surrounds(post)) and not answer.any(touched => @surrounds(posts[touched]))
+}
+
+pub spec fn Loop.is_decoy(self, posts: [Point], answer: [Size]) -> Bool {
+  not @holds_none(posts) and every post, at in posts { not (@holds(at) and answer.has(post)) }
+}
+
+pub spec fn Loop.holds_none(self, posts: [Point]) -> Bool {
+  every post in posts { not @holds(post) }
+}
+
+pub spec fn Loop.holds(self, post: Point) -> Bool { times_over(@ring, post) % 2 == 1 }
+
+// How often the path crosses the line that goes straight up the page from the post.
+spec fn times_over(path: [Point], post: Point) -> Int {
+  if path.size < 2 { return 0 }
+  (from, to) = (path[path.size - 2], path[path.size - 1])
+  (west, east) = if from.x < to.x { (from, to) } else { (to, from) }
+  is_over = west.x < post.x <= east.x and twice_area(west, east, post) > 0
+  times_over(path[..path.size - 1], post) + Int(is_over)
+}
+
+proof fn passes_above_are_counted(path: [Point], post: Point) {
+  claim passes.recorded([post], path).count(pass => pass.side is :above) == times_over(path, post)
+
+  if path.size >= 2 { passes_above_are_counted(path[..path.size - 1], post) }
 }

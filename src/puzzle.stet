@@ -26,8 +26,39 @@ pub type Puzzle {
   pub readonly decoy: Loop?,  // The shortest loop that catches nothing.
 }
   claim @tight.fits(@layout)
+  claim suits(@level, @layout, @tight.answer(), loops.loops(@layout.hose))
   claim if @level is :hard { @decoy is not none }
-  claim if @decoy is some(found) { found.catches_nothing(@layout.posts, @tight.answer()) }
+  claim is_shortest_decoy(@decoy, @layout.posts, @tight.answer(), loops.loops(@layout.hose))
+
+// What README.md and NOTES.md promise of each level. The numbers are repeated on purpose, so that a
+// slip in the table can't change them.
+spec fn suits(level: Level, layout: Layout, answer: [Size], its_loops: [Loop]) -> Bool {
+  (posts, bends, loop_count) = (layout.posts.size, answer.size, its_loops.size)
+  teases = range_list(0, posts).count(post => is_tease(post, layout, answer))
+  is_its_size = match level {
+    :easy => posts == 6 and 2 <= bends <= 3 and teases >= 1
+    :medium => posts == 9 and 3 <= bends <= 5 and teases >= 2 and loop_count >= 1
+    :hard => posts == 12 and 4 <= bends <= 7 and teases >= 3 and loop_count >= 2
+  }
+
+  is_its_size
+    and (every i in 0..bends { not answer[..i].has(answer[i]) })
+    and its_loops.count(found => found.holds_none(layout.posts)) <= 1
+}
+
+spec fn is_tease(post: Int, layout: Layout, answer: [Size]) -> Bool {
+  made = passes.recorded(layout.posts, layout.hose)
+  (any pass in made { pass.post == post and pass.side is :above })
+    and (any pass in made { pass.post == post and pass.side is :below })
+    and every touched in answer { touched != post }
+}
+
+spec fn is_shortest_decoy(decoy: Loop?, posts: [Point], answer: [Size], its_loops: [Loop]) -> Bool {
+  chosen = decoy else return every found in its_loops { not found.is_decoy(posts, answer) }
+  its_loops.has(chosen) and chosen.is_decoy(posts, answer) and every found in its_loops {
+    if found.is_decoy(posts, answer) { chosen.ring.size <= found.ring.size }
+  }
+}
 
 // Laying a hose takes longer than scattering posts, so each hose gets many tries.
 const scatters_per_hose = 200
@@ -39,7 +70,7 @@ pub fn make(level: Level, number: Number) -> Puzzle {
   var rng = random.stream(number, Int(level))
   loop {
     slack = hose.lay(edit rng, level.hose_mm * mm)
-    its_loops = loops.loops(slack).sorted_by(found => found.ring.size)
+    its_loops = loops.loops(slack)
     if its_loops.size < level.least_loops { continue }
 
     // Posts seldom fall into a decoy by chance, so a hard puzzle starts with one that has.
@@ -62,10 +93,11 @@ fn is_lure(spot: Point, slack: [Point], its_loops: [Loop]) -> Bool {
 }
 
 fn accept(level: Level, number: Number, take layout: Layout, its_loops: [Loop]) -> Puzzle? {
+  proved require its_loops == loops.loops(layout.hose)
+  proved require layout.posts.size == level.post_count, its_loops.size >= level.least_loops
+
   // A loop with no post in it is plainly harmless, so more than one makes a dull puzzle.
-  if its_loops.count(found => not layout.posts.any(post => found.surrounds(post))) > 1 {
-    return none
-  }
+  if empty_loop_count(its_loops, layout.posts) > 1 { return none }
 
   pulled = try tight.tighten(layout)
   answer = pulled.answer()
@@ -75,21 +107,32 @@ fn accept(level: Level, number: Number, take layout: Layout, its_loops: [Loop]) 
   if Set.of(answer).size < answer.size { return none }
   if tease_count(layout, answer) < level.least_teases { return none }
 
-  decoy = copy its_loops.first_where(found => found.catches_nothing(layout.posts, answer))
+  decoys = its_loops.filter(found => found.catches_nothing(layout.posts, answer))
+  decoy = copy decoys.min_by(found => found.ring.size)
   if level is :hard and decoy is none { return none }
   Puzzle { level, number, layout, tight: pulled, decoy }
 }
 
+fn empty_loop_count(its_loops: [Loop], posts: [Point]) -> Int {
+  claim result == its_loops.count(found => found.holds_none(posts))
+
+  its_loops.count(found => not posts.any(post => found.surrounds(post)))
+}
+
 fn tease_count(layout: Layout, answer: [Size]) -> Int {
-  var above = Set<Size>(), below = Set<Size>()
-  for pass in passes.record(layout.posts, layout.hose) {
-    match pass.side {
-      :above => above.add(pass.post)
-      :below => below.add(pass.post)
-    }
+  claim result == range_list(0, layout.posts.size).count(post => is_tease(post, layout, answer))
+
+  made = passes.record(layout.posts, layout.hose)
+  var count = 0
+  for post in 0..layout.posts.size {
+    invariant count == range_list(0, post).count(earlier => is_tease(earlier, layout, answer))
+
+    is_passed_above = made.any(pass => pass.post == post and pass.side is :above)
+    is_passed_below = made.any(pass => pass.post == post and pass.side is :below)
+    if is_passed_above and is_passed_below and not answer.has(post) { count += 1 }
   }
 
-  above.count(post => below.has(post) and not answer.has(post))
+  count
 }
 
 // Posts are lettered from west to east.
@@ -102,6 +145,10 @@ pub fn Puzzle.answer_text(self) -> Text { letters(@tight.answer()) }
 
 // The posts inside the loop that catches nothing.
 pub fn Puzzle.decoy_posts(self) -> List<Size> {
+  claim every post, at in @layout.posts {
+    result.has(post) == (@decoy is some(found) and found.holds(at))
+  }
+
   var inside = List<Size>()
   for post, at in @layout.posts {
     if @decoy is some(found) and found.surrounds(at) { inside.push(post) }

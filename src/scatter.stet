@@ -43,6 +43,8 @@ const spots_per_post = 4
 // Picks `count` of the spots, and lists them from west to east. `first` is one of them. Returns
 // none if it runs out of room.
 pub fn pick_posts(edit rng: Rng, first: Point, spots: [Point], count: Size) -> List<Point>? {
+  claim if result is some(picked) { picked.size == max(count, 1) }
+
   var posts: List<Point> = [first], free = copy spots
   while posts.size < count {
     post = posts[posts.size - 1]
