@@ -106,13 +106,6 @@ proof fn a_steep_turn_is_25_degrees(a: Point, b: Point, c: Point, inward: Int, o
 
   prove (ux * ux + uy * uy) * (vx * vx + vy * vy) == onward * onward + inward * inward
   if onward > 0 and inward * least_turn_run >= onward * least_turn_rise {
-    (sideways, least) = (inward * least_turn_run, onward * least_turn_rise)
-    squares_keep_order(least, sideways)
     prove 10_000_000_000 * onward * onward <= 8_213_938_049 * (onward * onward + inward * inward)
   }
-}
-
-proof fn squares_keep_order(small: Int, large: Int) {
-  require 0 <= small <= large
-  claim small * small <= large * large
 }

@@ -26,11 +26,7 @@ pub fn record(posts: [Point], hose: [Point]) -> List<Pass> {
   claim result == recorded(posts, hose)
 
   var passes = List<Pass>()
-  for i in 1..hose.size {
-    invariant passes == recorded(posts, hose[..min(i, hose.size)])
-
-    record_run(edit passes, posts, hose[i - 1], hose[i])
-  }
+  for i in 1..hose.size { record_run(edit passes, posts, hose[i - 1], hose[i]) }
 
   passes
 }

@@ -21,9 +21,7 @@ pub fn bends(layout: Layout) -> List<Visit> {
 
   route = route_of(layout)
   stops = route.corners(-1, route.visits.size)
-  found = stops[1..stops.size - 1].map(stop => route.visits[stop])
-  prove route.follows(layout) and route.is_pulled_to(stops, found)
-  found
+  stops[1..stops.size - 1].map(stop => route.visits[stop])
 }
 
 // A hose that runs straight from the tap to each of these in turn, and then to the nozzle, winds as
@@ -39,7 +37,6 @@ fn route_of(layout: Layout) -> Route {
   windings = layout.windings()
   var route = Route { tap: layout.tap(), visits: [], nozzle: layout.nozzle() }
   for i, pass in windings {
-    invariant route.tap == layout.hose[0] and route.nozzle == layout.hose[layout.hose.size - 1]
     invariant route.visits.size <= i
     invariant gathers(route.visits, windings[..i], layout.posts)
     invariant every stop in 0..route.visits.size - 1 { route.carries_on_past(stop) }
@@ -49,7 +46,6 @@ fn route_of(layout: Layout) -> Route {
     if route.visits.last()?.post == pass.post {
       route.visits[route.visits.size - 1].pass_count += 1
       prove hand_passed(pass) == hand_passed(windings[i - 1])
-      prove route.visits[..route.visits.size - 1] == earlier[..earlier.size - 1]
       prove spelled_out(route.visits) == spelled_out(earlier) + [(pass.post, hand_passed(pass))]
     } else {
       at = layout.posts[pass.post]
@@ -118,7 +114,6 @@ fn Route.corners(self, from: Int, to: Int) -> List<Int> {
   snag = @snag(from, to) else return [from, to]
   (before, after) = (@corners(from, snag), @corners(snag, to))
   proof a_snag_stays_bent(self, from, snag, to, before, after)
-  proof tight_pieces_join(self, from, snag, to, before, after)
   before + after[1..]
 }
 
@@ -163,7 +158,6 @@ fn Route.snag(self, from: Int, to: Int) -> Int? {
 
   var deepest: Int? = none, greatest_depth = 0
   for stop in from + 1..to {
-    invariant every earlier in from + 1..stop { @visits[earlier].pass_count <= 1 }
     invariant every earlier in from + 1..stop { @depth(earlier, from, to) <= greatest_depth }
     invariant if deepest is some(found) {
       from < found < min(stop, to)

@@ -125,8 +125,6 @@ fn tease_count(layout: Layout, answer: [Size]) -> Int {
   made = passes.record(layout.posts, layout.hose)
   var count = 0
   for post in 0..layout.posts.size {
-    invariant count == range_list(0, post).count(earlier => is_tease(earlier, layout, answer))
-
     is_passed_above = made.any(pass => pass.post == post and pass.side is :above)
     is_passed_below = made.any(pass => pass.post == post and pass.side is :below)
     if is_passed_above and is_passed_below and not answer.has(post) { count += 1 }

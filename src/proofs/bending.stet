@@ -66,13 +66,11 @@ proof fn a_snag_stays_bent(
     (start, end) = (route.place(from), route.place(to))
     (previous, next) = (before[before.size - 2], after[1])
     peak = route.depth(snag, from, to)
-    prove route.can_run_straight(previous, snag) and route.can_run_straight(snag, next)
 
     rising = route.heights(before, hand, from, to)
     prove every i in 1..before.size - 1 {
       rising[i] < peak or rising[i] < max(rising[i - 1], rising[i + 1])
     } by {
-      prove route.bends_at(before[i], before[i - 1], before[i + 1])
       a_corner_is_low(route, from, snag, to, before[i - 1], before[i], before[i + 1])
     }
 
@@ -80,7 +78,6 @@ proof fn a_snag_stays_bent(
     prove every i in 1..after.size - 1 {
       falling[i] <= peak or falling[i] < max(falling[i - 1], falling[i + 1])
     } by {
-      prove route.bends_at(after[i], after[i - 1], after[i + 1])
       a_corner_is_low(route, from, snag, to, after[i - 1], after[i], after[i + 1])
     }
 
@@ -158,9 +155,6 @@ proof fn keeps_its_first_heading(route: Route, from: Int, to: Int, first: Int, s
     keeps_its_first_heading(route, from, to, second - 1, second)
   } else if first > from {
     keeps_its_first_heading(route, from, to, first - 1, first)
-    prove route.carries_on_past(first)
-  } else {
-    prove route.carries_on_past(second)
   }
 }
 
@@ -174,7 +168,7 @@ proof fn a_peak_bends(a: Point, b: Point, c: Point, hand: Hand, from: Point, to:
   claim if rise >= 0 and fall >= 0 { turn >= 0 }
   claim if rise > 0 and fall >= 0 { turn > 0 }
 
-  prove rise * (c.x - b.x) + fall * (b.x - a.x) == turn * (to.x - from.x) by { cases hand }
+  prove rise * (c.x - b.x) + fall * (b.x - a.x) == turn * (to.x - from.x)
 }
 
 proof fn valleys_stay_below(heights: [Int], limit: Int, at: Int) {
@@ -198,17 +192,4 @@ proof fn valleys_stay_below_backward(heights: [Int], limit: Int, at: Int) {
   claim heights[at] < max(limit, heights[at - 1])
 
   if at < heights.size - 1 { valleys_stay_below_backward(heights, limit, at + 1) }
-}
-
-proof fn tight_pieces_join(
-  route: Route,
-  from: Int,
-  snag: Int,
-  to: Int,
-  before: [Int],
-  after: [Int],
-) {
-  require route.is_tight(before, from, snag), route.is_tight(after, snag, to)
-  require route.bends_at(snag, before[before.size - 2], after[1])
-  claim route.is_tight(before + after[1..], from, to)
 }

@@ -24,7 +24,6 @@ proof fn the_nearest_point_decides(point: Point, from: Point, to: Point, distanc
   prove area * area == start * length - along * along
   prove dot_at(to, point, from) == length - along
   prove dot_at(point, to, to) == start - 2 * along + length
-  prove length >= 0
   prove every share: Share {
     point.is_near(from, to, share, distance) == dips_below(start - least, along, length, share)
   }
@@ -43,7 +42,6 @@ proof fn the_nearest_point_decides(point: Point, from: Point, to: Point, distanc
     }
 
     prove dips_below(start - least, along, length, nearest)
-    prove point.is_near(from, to, nearest, distance)
   }
 }
 
@@ -67,20 +65,10 @@ proof fn never_dips(room: Int, along: Int, length: Int, share: Share) {
 
   (part, whole) = (share.part, share.whole)
   spec value = room * whole * whole - 2 * along * part * whole + length * part * part
-  if 0 <= part <= whole {
-    if along <= 0 {
-      prove value >= 0
-    } else if along >= length {
-      spec rest = whole - part
-      prove value
-        == (room - 2 * along + length) * whole * whole
-          + 2 * (along - length) * rest * whole
-          + length * rest * rest
-      prove value >= 0
-    } else {
-      spec offset = length * part - along * whole
-      prove value * length == offset * offset + (room * length - along * along) * whole * whole
-      prove value * length >= 0
-    }
+  if 0 <= part <= whole and 0 < along < length {
+    // Completing the square leaves two terms, and neither is negative.
+    spec offset = length * part - along * whole
+    prove value * length == offset * offset + (room * length - along * along) * whole * whole
+    prove value * length >= 0
   }
 }

@@ -48,9 +48,6 @@ pub proof fn a_slide_keeps_the_windings(
   spec later = recorded(posts, [c] + after)
   records_around_a_corner(posts, before, a, b, c, after)
   prove every post in posts { runs_agree(post, a, b, c) } by { runs_agree_outside(post, a, b, c) }
-  strips_lie_between_posts(posts, a)
-  strips_lie_between_posts(posts, b)
-  strips_lie_between_posts(posts, c)
   a_corner_retracts(posts, earlier, a, b, c, later, strip_of(posts, b))
 }
 
@@ -90,9 +87,6 @@ proof fn records_around_a_corner(
 
   records_join(posts, before + [a, b], c, after)
   records_join(posts, before + [a], c, after)
-  prove before + [a, b] + [c] + after == before + [a, b, c] + after
-  prove before + [a] + [c] + after == before + [a, c] + after
-  prove recorded(posts, before + [a, b]) == earlier + passes_of_run(posts, a, b)
 }
 
 // How many more times the hose goes east over the top of a post than it comes back west.
@@ -167,10 +161,6 @@ proof fn a_triangle_goes_around(post: Point, a: Point, b: Point, c: Point) {
   claim net_pass(post, a, b) + net_pass(post, b, c) != net_pass(post, a, c)
 
   areas_balance(post, a, b, c)
-  side_is_by_area(post, a, b)
-  side_is_by_area(post, b, c)
-  side_is_by_area(post, c, a)
-  prove min(a.x, min(b.x, c.x)) < post.x < max(a.x, max(b.x, c.x))
 }
 
 // If `b` is alone on its side of the post's line, both its runs pass the post on the same side.
@@ -197,6 +187,7 @@ proof fn runs_agree_outside(post: Point, a: Point, b: Point, c: Point) {
   require is_outside(post, a, b, c)
   claim runs_agree(post, a, b, c)
 
+  // It's the same argument at each of the three corners.
   corner_agrees_outside(post, a, b, c)
   corner_agrees_outside(post, b, c, a)
   corner_agrees_outside(post, c, a, b)
@@ -239,14 +230,9 @@ proof fn a_corner_retracts(
     spec shorter_out = crossed(posts, a, b, start, nearer)
     spec shorter_back = crossed(posts, b, c, nearer, end)
     lists_each_post(posts, b, c, nearer, end)
-    prove out == shorter_out + [out[out.size - 1]]
     prove back == [back[0]] + shorter_back
     prove runs_agree(posts[min(turn, nearer)], a, b, c)
     detours_are_ignored(earlier + shorter_out, out[out.size - 1], back[0], shorter_back + later)
-    prove earlier + out + back + later
-      == earlier + shorter_out + [out[out.size - 1], back[0]] + (shorter_back + later)
-    prove earlier + shorter_out + (shorter_back + later)
-      == earlier + shorter_out + shorter_back + later
     a_corner_retracts(posts, earlier, a, b, c, later, nearer)
   }
 }

@@ -29,7 +29,6 @@ proof fn record_is_a_walk(posts: [Point], hose: [Point]) {
     (from, to) = (hose[hose.size - 2], hose[hose.size - 1])
     record_is_a_walk(posts, hose[..hose.size - 1])
     lists_each_post(posts, from, to, strip_of(posts, from), strip_of(posts, to))
-    prove is_walk(passes_of_run(posts, from, to), strip_of(posts, from), strip_of(posts, to))
   }
 }
 
