@@ -4,6 +4,7 @@ import math { tau }
 import ./layout { Layout, hose_width, lawn_height, lawn_width, post_radius }
 import ./loops
 import ./plane { Point, direction, mm }
+import ./pull
 import ./puzzle { Level, Number, Puzzle }
 
 // The page's margins around the lawn.
@@ -21,6 +22,8 @@ const grass = "#f1f6e4"
 
 // The puzzle's page is drawn from the layout alone, so it can't give the answer away.
 pub fn puzzle_page(level: Level, number: Number, shown: Layout) -> Text {
+  claim pull.bends never called
+
   posts =
     List.filled_by(shown.posts.size, post => post_mark(shown, post, fill: post_top, text: ink))
   page("Pull the Hose Tight", level, number, """
