@@ -15,6 +15,8 @@
 5. Every hard puzzle has a loop that catches nothing.
 6. The slack hose is easy to follow: it's smooth, keeps off the posts, and crosses itself cleanly.
 7. A key belongs to its puzzle, and the puzzle doesn't give the answer away.
+8. A number and a level always give the same puzzle, so that its key can be made later. Any change
+   to how hoses or posts are chosen, or to which layouts are rejected, would break this.
 
 ## Other rules
 - The hose slides freely over itself. A later strand is always drawn on top, so it can't knot.
@@ -22,8 +24,8 @@
 - Posts are lettered from west to east, and no post is in an answer twice.
 - Every puzzle has posts that the slack hose passes on both sides and the tight one misses: at least
   one if it's easy, two if medium and three if hard. At most one loop is empty.
-- At any level, the key shades the shortest loop that catches nothing, if there is one.
+- At any level, the key shades the shortest loop that catches nothing, if there is one, and names
+  all the posts in it. Length is counted in the hose's 1 mm steps, and a tie goes to the first made.
+- Each straight run in the key has one arrow, which points along the hose away from the tap.
 - Saving replaces a file of the same name. `book` makes its folder, and by default puzzles 1 to 10.
 - The exit code is 2 for a wrong command line, and 1 if a file can't be saved.
-- Changing how hoses or posts are chosen changes which puzzle a number gives, so make a puzzle and
-  its key with the same version.

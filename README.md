@@ -26,22 +26,38 @@ that catch what's left, and `tight` wraps the hose around them. `puzzle` keeps t
 is fair and suits the level, and `picture` draws it.
 
 ## How sure it is
-**Proved**
-- Cancelling removes every winding that is undone, however deeply nested, and nothing else.
-  Recording the windings is only tested.
-- Each straight run that `pull` chooses leaves every post that it skips on the side where the
-  cancelled record has it, or exactly in line.
+**Proved,** for any posts and any hose. The longer arguments are in src/proofs.
+- Every pass of a post is recorded, in order and on its true side. Cancelling removes every winding
+  that is undone, however deeply nested, and nothing else.
+- Cutting off a corner of the hose changes the cancelled windings if a post is inside that corner,
+  and doesn't if every post is outside it. That two hoses with the same windings can always be slid
+  onto each other is a standard result, which isn't proved here.
+- The answer is exactly the bends, in order from the tap. A thin hose that runs straight from one of
+  its posts to the next leaves each post that it passes on the side where the windings have it, or
+  exactly in line. At each post in the answer, it turns toward that post or doubles back around it.
 - The tight hose has the same ends as the slack one.
+- Drawing a puzzle's page never calls the solver.
 
-**Checked on every puzzle,** and it's proved that no puzzle skips these checks
+**Checked on every puzzle.** It's proved that no puzzle skips these checks, and that passing them
+means what is said here. A layout that fails the first stops the program, and one that fails another
+is thrown away.
 - The tight hose, as drawn, has the same windings as the slack one, so it has jumped over no post.
-- It turns by at least 25° toward each post in the answer, and its runs clear the others by 4 mm.
-- A hard puzzle has a loop with posts in it, and none of them is in the answer.
+- It would turn by at least 25° around each post in the answer, even a thin one. Each straight run
+  clears all the posts by 4 mm, but for those at its ends.
+- The numbers of posts, bends and loops are as in the table above. No post is in the answer twice,
+  at most one loop is empty, and the level has as many teasing posts as NOTES.md asks.
+- A hard puzzle has a loop with posts in it, and none of them is in the answer. At any level, the
+  shortest such loop is the one chosen for the key. Finding the loops is only tested.
 
 **Only tested**
-- The measuring behind all of that: which side of a line a post is on, angles, gaps, and finding
-  loops and what's inside them.
-- That the answer is exactly the bends, in order. It's compared with a simulated rubber band on
-  3,000 scribbles, and test/pictures.py solves 36 finished puzzles again from their SVG alone.
-- That the slack hose is smooth and easy to follow, that the pages show what was solved, and that the
-  search for a layout ends.
+- That the tight hose's curves hug their posts and clear the others, and that its runs join them
+  smoothly.
+- That the slack hose is smooth, keeps off the posts and crosses itself cleanly.
+- That the pages show what was solved: the letters, the answer, the numbers, the arrows, the shaded
+  loop and its note, and that the later strand is on top at each crossing. test/pictures.py checks
+  132 finished puzzles from their SVG alone, and solves each again with a simulated rubber band.
+  The solver is also compared with a rubber band on 3,000 scribbles.
+- That a number keeps its puzzle. test/same_puzzles.py pins the posts, hose and answer of 562 of
+  them, though only 10 are hard.
+- The command line, and that the search for a layout ends without a panic. The proofs are about the
+  calls that return.
