@@ -33,3 +33,50 @@ test "a bend's number is nearest to its own post, and covers nothing" {
     expect room_at(at, made, places[..i]) > F64(badge_radius)
   }
 }
+
+type Stroke { points: List<Point>, is_arrow: Bool, width: Int }
+
+fn attribute(element: Str, name: Str) -> Text {
+  rest = element.cut_text(" {name}=\"").1 else panic("it has that attribute")
+  rest.cut('"').0
+}
+
+fn number_in(digits: Str) -> Int { digits.to_int() else panic("it's a whole number") }
+
+// The lines that a picture paints, from the bottom up.
+fn strokes_in(svg: Str) -> List<Stroke> {
+  svg.split('<').filter(element => element.starts_with("polyline ")).map(element => {
+    points = attribute(element, "points").split(' ').map(pair => {
+      (x, some(y)) = pair.cut(',') else panic("it's a pair")
+      Point { x: number_in(x), y: number_in(y) }
+    })
+
+    is_arrow = attribute(element, "stroke") == "white"
+    Stroke { points, is_arrow, width: number_in(attribute(element, "stroke-width")) }
+  })
+}
+
+// An arrow is narrower than the hose, so it's enough to try its tip and the ends of its wings.
+fn Stroke.covers(self, arrow: Stroke) -> Bool {
+  reach = F64(@width + arrow.width) / 2.0
+  any i in 1..@points.size {
+    arrow.points.any(at => at.distance_to_segment(@points[i - 1], @points[i]) < reach)
+  }
+}
+
+// Counts the arrows that nothing is painted over, even in part.
+fn visible_arrow_count(svg: Str) -> Int {
+  strokes = strokes_in(svg)
+  var count = 0
+  for i, stroke in strokes {
+    if stroke.is_arrow and not strokes[i + 1..].any(later => later.covers(stroke)) { count += 1 }
+  }
+
+  count
+}
+
+test "a run's arrow can be seen when a later run crosses its middle" {
+  (level, number) = each((Level.easy, 658), (Level.medium, 75), (Level.medium, 285))
+  made = puzzle.make(level, number)
+  expect visible_arrow_count(key_page(made)) == made.tight.bends.size + 1
+}
