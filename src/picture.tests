@@ -1,3 +1,6 @@
+import ./helpers { roomy_scribble }
+import ./tight
+
 test "the puzzle shows every point of the slack hose, and all its posts alike" {
   made = puzzle.make(:medium, 1)
   svg = puzzle_page(made.level, made.number, made.layout)
@@ -79,4 +82,19 @@ test "a run's arrow can be seen when a later run crosses its middle" {
   (level, number) = each((Level.easy, 658), (Level.medium, 75), (Level.medium, 285))
   made = puzzle.make(level, number)
   expect visible_arrow_count(key_page(made)) == made.tight.bends.size + 1
+}
+
+// Scribbles cross themselves far more often than puzzles do.
+test "every run of any tight hose has an arrow that can be seen" {
+  var drawn_count = 0
+  for seed in 0..10_000 {
+    pulled = tight.tighten(roomy_scribble(seed)) else continue
+    answer = pulled.answer()
+    if Set.of(answer).size < answer.size { continue }  // No puzzle comes back to a post.
+
+    expect visible_arrow_count(tight_hose(pulled.path).xml()) == answer.size + 1
+    drawn_count += 1
+  }
+
+  expect drawn_count > 3_000
 }

@@ -1,5 +1,4 @@
-import random
-import ./helpers { layout_in_mm }
+import ./helpers { layout_in_mm, roomy_scribble }
 
 fn answer_for(posts: [(Int, Int)], hose: [(Int, Int)]) -> List<Size>? {
   tighten(layout_in_mm(posts, hose))?.answer()
@@ -31,20 +30,10 @@ test "a loop that catches its post turns all the way around it" {
   expect tight.bends.map(bend => bend.turn) == [2.0 * pi]
 }
 
-// Posts on a loose grid, so that the hose fits between them.
-fn scribble(seed: Int) -> Layout {
-  var rng = random.new(seed)
-  posts = List.filled_by(1 + seed % 6, i => (20 + 20 * i + rng.below(5), rng.below(130)))
-  var hose: List<(Int, Int)> = [(0, rng.below(130))]
-  for _ in 0..seed % 11 { hose.push((rng.below(150), rng.below(130))) }
-  hose.push((150, rng.below(130)))
-  layout_in_mm(posts, hose)
-}
-
 test "the drawn hose has no kinks, and touches just the posts in the answer, in order" {
   var solved_count = 0
   for seed in 0..1_000 {
-    layout = scribble(seed)
+    layout = roomy_scribble(seed)
     tight = tighten(layout) else continue
     solved_count += 1
 

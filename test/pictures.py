@@ -233,6 +233,31 @@ def check_tight_hose_can_be_followed(key, answer):
     assert [paint[i][2] for i in coats] == [260, 190] * len(runs), "a run has no edge"
 
 
+def discs_and_lines(page):
+    """Lists what's painted on the lawn from the bottom up, as its kind, its middle line and its reach."""
+    for part in page.root:
+        if part.get("class"):
+            yield part.get("class"), [center(part)], float(part[0].get("r")) / 100 + 0.25
+        elif part.get("transform"):
+            x, y = re.findall(r"\d+", part.get("transform"))
+            yield "hub", [complex(int(x), int(y)) / 100], 2.4
+        for line in part.findall("{*}polyline"):
+            kind = "arrow" if line.get("stroke") == "white" else "hose"
+            yield kind, points(line), float(line.get("stroke-width")) / 200
+
+
+def check_no_mark_is_covered(page):
+    """Only a hose may have anything painted over it."""
+    paint = list(discs_and_lines(page))
+    for i, (kind, line, reach) in enumerate(paint):
+        if kind == "hose":
+            continue
+        for later_kind, later, later_reach in paint[i + 1 :]:
+            gaps = [abs(at - later[0]) for at in line]
+            gaps += [distance(at, a, b) for at in line for a, b in segments(later)]
+            assert min(gaps) > reach + later_reach, f"some {kind} is under some {later_kind}"
+
+
 def check(name, answer):
     puzzle, key = Page(f"book/{name}-puzzle.svg"), Page(f"book/{name}-key.svg")
     posts, slack, tight = puzzle.posts, puzzle.slack, points(key.find("tight"))
@@ -260,6 +285,8 @@ def check(name, answer):
     check_later_strand_is_on_top(puzzle, slack_crossings)
     check_later_strand_is_on_top(key, slack_crossings)
     check_tight_hose_can_be_followed(key, answer)
+    check_no_mark_is_covered(puzzle)
+    check_no_mark_is_covered(key)
 
     level = name.split("-")[0]
     loops = find_loops(puzzle, slack_crossings)
@@ -271,7 +298,7 @@ def check(name, answer):
 
 if __name__ == "__main__":
     # A hard puzzle takes far longer to make than the others.
-    for level, count in [("easy", 60), ("medium", 60), ("hard", 12)]:
+    for level, count in [("easy", 60), ("medium", 120), ("hard", 12)]:
         for name, answer in make_book(level, 1, int(sys.argv[1]) if sys.argv[1:] else count):
             try:
                 check(name, answer)
