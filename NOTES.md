@@ -26,6 +26,7 @@
   one if it's easy, two if medium and three if hard. At most one loop is empty.
 - At any level, the key shades the shortest loop that catches nothing, if there is one, and names
   all the posts in it. Length is counted in the hose's 1 mm steps, and a tie goes to the first made.
-- Each straight run in the key has one arrow, which points along the hose away from the tap.
+- Each straight run in the key has one arrow, which points along the hose away from the tap. It's at
+  the run's middle, or nearer its start if a later run would cover it there.
 - Saving replaces a file of the same name. `book` makes its folder, and by default puzzles 1 to 10.
 - The exit code is 2 for a wrong command line, and 1 if a file can't be saved.

@@ -1,6 +1,7 @@
 // Draws a puzzle as an SVG page, in the lawn's own units. It's meant to print well in gray too.
 import markup
 import math { tau }
+import vectors { Vec2 }
 import ./layout { Layout, hose_width, lawn_height, lawn_width, post_radius }
 import ./loops
 import ./plane { Point, direction, mm }
@@ -113,33 +114,57 @@ fn slack_hose(hose: [Point], edge: Str, fill: Str) -> Html {
     """
 }
 
+type Run { from: Point, to: Point }
+
+fn Run.length(self) -> F64 { @from.distance_to(@to) }
+fn Run.heading(self) -> Vec2<F64> { (@to.vector() - @from.vector()) / @length() }
+
 // Each straight run is drawn again over what came before, so that its crossings can be followed,
 // and has an arrow that points away from the tap.
 fn tight_hose(path: [Point]) -> Html {
-  var runs = List<Html>()
-  for i in 1..path.size {
-    (from, to) = (path[i - 1], path[i])
-    length = from.distance_to(to)
-    if length < F64(mm) { continue }  // This is part of an arc.
-
-    inset = (to.vector() - from.vector()) / length * F64(edge_width)
-    run = [from, Point.nearest(from.vector() + inset), Point.nearest(to.vector() - inset), to]
-    runs.push(strand(run, dark_red, red))
-    runs.push(arrow(from, to))
+  pieces = List.filled_by(path.size - 1, i => Run { from: path[i], to: path[i + 1] })
+  runs = pieces.filter(piece => piece.length() >= F64(mm))  // The others are parts of arcs.
+  var marks = List<Html>()
+  for i, run in runs {
+    inset = run.heading() * F64(edge_width)
+    start = Point.nearest(run.from.vector() + inset)
+    end = Point.nearest(run.to.vector() - inset)
+    marks.push(strand([run.from, start, end, run.to], dark_red, red))
+    marks.push(arrow(arrow_tip(run, runs[i + 1..]), run.heading()))
   }
 
   """
     <g fill="none" stroke-linejoin="round">
     <polyline id="tight" points="{coordinates(path)}" stroke="{dark_red}" stroke-width="{hose_width}"/>
     <polyline points="{coordinates(path)}" stroke="{red}" stroke-width="{hose_width - 2 * edge_width}"/>
-    {runs}
+    {marks}
     </g>
     """
 }
 
-fn arrow(from: Point, to: Point) -> Html {
-  tip = from.vector().mix(to.vector(), 0.5)
-  back = (from.vector() - to.vector()).normalize_or_zero() * 0.7 * F64(mm)
+// No part of an arrow is farther than this from its tip.
+const arrow_reach = 15 * mm / 10
+const arrow_step = 0.25 * F64(mm)
+
+// An arrow is at the middle of its run, or as little way back as keeps later runs from covering it.
+// There's always room near the start, since no later run comes near the tap or an earlier post.
+fn arrow_tip(run: Run, later_runs: [Run]) -> Vec2<F64> {
+  var along = run.length() / 2.0
+  while along >= F64(arrow_reach) {
+    tip = run.from.vector() + run.heading() * along
+    gap = arrow_reach + hose_width / 2
+    if later_runs.all(later => Point.nearest(tip).is_clear_of(later.from, later.to, gap)) {
+      return tip
+    }
+
+    along -= arrow_step
+  }
+
+  panic("later runs leave room for an arrow")
+}
+
+fn arrow(tip: Vec2<F64>, heading: Vec2<F64>) -> Html {
+  back = heading * -0.7 * F64(mm)
   wings = [tip + back * 1.5 + back.perpendicular(), tip, tip + back * 1.5 - back.perpendicular()]
   """
     <polyline points="{coordinates(wings.map(at => Point.nearest(at)))}" stroke="white" stroke-width="45"/>
