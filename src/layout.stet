@@ -16,8 +16,17 @@ pub data Layout { posts: List<Point>, hose: List<Point> }
     hose.size >= 2,
     every post in posts { hose[0].x < post.x < hose[hose.size - 1].x }
 
-pub fn Layout.tap(self) -> Point { @hose[0] }
-pub fn Layout.nozzle(self) -> Point { @hose[@hose.size - 1] }
+pub fn Layout.tap(self) -> Point {
+  claim result == @hose.first()
+
+  @hose[0]
+}
+
+pub fn Layout.nozzle(self) -> Point {
+  claim result == @hose.last()
+
+  @hose[@hose.size - 1]
+}
 
 // The passes that are left when those that undo each other have been cancelled.
 pub fn Layout.windings(self) -> List<passes.Pass> {

@@ -30,6 +30,13 @@ pub spec fn are_the_bends(found: [Visit], layout: Layout) -> Bool {
   any route: Route, stops: List<Int> { route.follows(layout) and route.is_pulled_to(stops, found) }
 }
 
+// The answer names the post at each of those bends, in the same order.
+pub spec fn is_the_answer(answer: [Size], layout: Layout) -> Bool {
+  any found: List<Visit> {
+    are_the_bends(found, layout) and answer == found.map(visit => visit.post)
+  }
+}
+
 fn route_of(layout: Layout) -> Route {
   claim result.follows(layout)
   claim result.turns_back_only_around_posts()
@@ -89,6 +96,10 @@ spec fn spelled_out(visits: [Visit]) -> [(Size, Hand)] {
 type Route { tap: Point, visits: List<Visit>, nozzle: Point }
 
 fn Route.place(self, stop: Int) -> Point {
+  claim if -1 <= stop <= @visits.size {
+    result == ([@tap] + @visits.map(visit => visit.at) + [@nozzle])[stop + 1]
+  }
+
   if stop < 0 { @tap } else if stop < @visits.size { @visits[stop].at } else { @nozzle }
 }
 

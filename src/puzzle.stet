@@ -5,6 +5,7 @@ import ./layout { Layout }
 import ./loops { Loop }
 import ./passes
 import ./plane { Point, mm }
+import ./pull
 import ./scatter
 import ./tight { Tight }
 
@@ -26,6 +27,7 @@ pub type Puzzle {
   pub readonly decoy: Loop?,  // The shortest loop that catches nothing.
 }
   claim @tight.fits(@layout)
+  claim pull.is_the_answer(@tight.answer(), @layout)
   claim suits(@level, @layout, @tight.answer(), loops.loops(@layout.hose))
   claim if @level is :hard { @decoy is not none }
   claim is_shortest_decoy(@decoy, @layout.posts, @tight.answer(), loops.loops(@layout.hose))
