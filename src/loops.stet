@@ -13,6 +13,8 @@ pub fn Crossing.place(self, hose: [Point]) -> Point {
 
 // Lists the crossings in the order that they were made.
 pub fn crossings(hose: [Point]) -> List<Crossing> {
+  claim every crossing in result { crossing.is_on(hose) }
+
   var found = List<Crossing>()
   for later in 2..hose.size - 1 {
     for earlier in 0..later - 1 {
@@ -28,6 +30,18 @@ pub fn crossings(hose: [Point]) -> List<Crossing> {
   found
 }
 
+// Each segment reaches the other's line, so they have a point in common.
+spec fn Crossing.is_on(self, hose: [Point]) -> Bool {
+  if not (@earlier + 1 < @later < hose.size - 1) { return false }
+  (a, b, c, d) = (hose[@earlier], hose[@earlier + 1], hose[@later], hose[@later + 1])
+  reaches_line(a, b, c, d) and reaches_line(c, d, a, b)
+}
+
+// The segment from `from` to `to` meets the line through `a` and `b`, and doesn't lie along it.
+spec fn reaches_line(from: Point, to: Point, a: Point, b: Point) -> Bool {
+  twice_area(a, b, from).sign() != twice_area(a, b, to).sign()
+}
+
 // A tie is settled as if the later segment were a hair to the east, and far less than a hair down,
 // so that a crossing at the very end of a segment is found once. `nudge` is 1 if `point` is on the
 // later segment, and -1 if it's on the earlier one.
@@ -38,7 +52,20 @@ fn is_right(from: Point, to: Point, point: Point, nudge: Int) -> Bool {
 // A piece of hose that comes back over its own start, and doesn't cross itself before that.
 pub data Loop { ring: List<Point> }
 
+// The ring is closed, and is all of the hose between two of its segments that cross.
+pub spec fn Loop.is_part_of(self, hose: [Point]) -> Bool {
+  any crossing: Crossing {
+    crossing.is_on(hose)
+      and @ring
+        == [crossing.place(hose)]
+          + hose[crossing.earlier + 1..crossing.later + 1]
+          + [crossing.place(hose)]
+  }
+}
+
 pub fn loops(hose: [Point]) -> List<Loop> {
+  claim every found in result { found.is_part_of(hose) }
+
   every_crossing = crossings(hose)
   innermost = every_crossing.filter(outer => {
     not every_crossing.any(inner => {

@@ -30,6 +30,7 @@ pub type Puzzle {
   claim pull.is_the_answer(@tight.answer(), @layout)
   claim suits(@level, @layout, @tight.answer(), loops.loops(@layout.hose))
   claim if @level is :hard { @decoy is not none }
+  claim if @decoy is some(found) { found.is_part_of(@layout.hose) }
   claim is_shortest_decoy(@decoy, @layout.posts, @tight.answer(), loops.loops(@layout.hose))
 
 // What README.md and NOTES.md promise of each level. The numbers are repeated on purpose, so that a
