@@ -14,20 +14,40 @@ pub fn Crossing.place(self, hose: [Point]) -> Point {
 // Lists the crossings in the order that they were made.
 pub fn crossings(hose: [Point]) -> List<Crossing> {
   claim every crossing in result { crossing.is_on(hose) }
+  claim every crossing: Crossing {
+    if crossing.cuts_through(hose) { result.has(crossing) }
+  }
 
   var found = List<Crossing>()
   for later in 2..hose.size - 1 {
+    invariant every crossing: Crossing {
+      if crossing.cuts_through(hose) and crossing.later < later { found.has(crossing) }
+    }
+
     for earlier in 0..later - 1 {
-      (a, b, c, d) = (hose[earlier], hose[earlier + 1], hose[later], hose[later + 1])
-      if max(a.x, b.x) < min(c.x, d.x) or max(c.x, d.x) < min(a.x, b.x) { continue }
-      if is_right(a, b, c, 1) != is_right(a, b, d, 1)
-          and is_right(c, d, a, -1) != is_right(c, d, b, -1) {
+      invariant every crossing: Crossing {
+        if crossing.cuts_through(hose) and (crossing.later, crossing.earlier) < (later, earlier) {
+          found.has(crossing)
+        }
+      }
+
+      if do_cross(hose[earlier], hose[earlier + 1], hose[later], hose[later + 1]) {
         found.push(Crossing { earlier, later })
       }
     }
   }
 
   found
+}
+
+fn do_cross(a: Point, b: Point, c: Point, d: Point) -> Bool {
+  claim if result { reaches_line(a, b, c, d) and reaches_line(c, d, a, b) }
+  claim if straddles_line(a, b, c, d) and straddles_line(c, d, a, b) { result }
+
+  proof crossing_segments_overlap(a, b, c, d)
+  proof crossing_segments_overlap(c, d, a, b)
+  if max(a.x, b.x) < min(c.x, d.x) or max(c.x, d.x) < min(a.x, b.x) { return false }
+  is_right(a, b, c, 1) != is_right(a, b, d, 1) and is_right(c, d, a, -1) != is_right(c, d, b, -1)
 }
 
 // Each segment reaches the other's line, so they have a point in common.
@@ -40,6 +60,18 @@ spec fn Crossing.is_on(self, hose: [Point]) -> Bool {
 // The segment from `from` to `to` meets the line through `a` and `b`, and doesn't lie along it.
 spec fn reaches_line(from: Point, to: Point, a: Point, b: Point) -> Bool {
   twice_area(a, b, from).sign() != twice_area(a, b, to).sign()
+}
+
+// Each segment has its ends on opposite sides of the other, so it's no tie.
+spec fn Crossing.cuts_through(self, hose: [Point]) -> Bool {
+  if not (@earlier + 1 < @later < hose.size - 1) { return false }
+  (a, b, c, d) = (hose[@earlier], hose[@earlier + 1], hose[@later], hose[@later + 1])
+  straddles_line(a, b, c, d) and straddles_line(c, d, a, b)
+}
+
+spec fn straddles_line(from: Point, to: Point, a: Point, b: Point) -> Bool {
+  (start, end) = (twice_area(a, b, from), twice_area(a, b, to))
+  min(start, end) < 0 < max(start, end)
 }
 
 // A tie is settled as if the later segment were a hair to the east, and far less than a hair down,
@@ -119,4 +151,17 @@ proof fn passes_above_are_counted(path: [Point], post: Point) {
   claim passes.recorded([post], path).count(pass => pass.side is :above) == times_over(path, post)
 
   if path.size >= 2 { passes_above_are_counted(path[..path.size - 1], post) }
+}
+
+// The x of the crossing is a weighted average of a's and b's, and also of c's and d's.
+proof fn crossing_segments_overlap(a: Point, b: Point, c: Point, d: Point) {
+  claim if straddles_line(a, b, c, d) and straddles_line(c, d, a, b) {
+    min(c.x, d.x) <= max(a.x, b.x)
+  }
+
+  east = max(a.x, b.x)
+  (at_a, at_b) = (twice_area(c, d, a), twice_area(c, d, b))
+  (at_c, at_d) = (twice_area(a, b, c), twice_area(a, b, d))
+  prove at_a - at_b == at_d - at_c
+  prove at_a * (b.x - east) - at_b * (a.x - east) == at_d * (c.x - east) - at_c * (d.x - east)
 }
