@@ -17,6 +17,8 @@ PINNED = [
     ("easy", 1, 400, "fd84b99583467dbf"),
     ("medium", 1, 150, "fbcc2f985afc9d06"),
     ("hard", 1, 10, "f9cf45034537b3c4"),
+    ("hard", 91, 1, "f5ec8dea3ef0c33f"),  # The first ten have four or five bends. This has six,
+    ("hard", 491, 1, "c46c163baaf29206"),  # and this has seven.
     ("easy", LARGEST, 1, "cbf8b62b4dd3a2be"),
     ("medium", 2**32 + 1, 1, "eb8f1397b4685aa8"),
 ]
