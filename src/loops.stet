@@ -20,10 +20,6 @@ pub fn crossings(hose: [Point]) -> List<Crossing> {
 
   var found = List<Crossing>()
   for later in 2..hose.size - 1 {
-    invariant every crossing: Crossing {
-      if crossing.cuts_through(hose) and crossing.later < later { found.has(crossing) }
-    }
-
     for earlier in 0..later - 1 {
       invariant every crossing: Crossing {
         if crossing.cuts_through(hose) and (crossing.later, crossing.earlier) < (later, earlier) {
@@ -162,6 +158,6 @@ proof fn crossing_segments_overlap(a: Point, b: Point, c: Point, d: Point) {
   east = max(a.x, b.x)
   (at_a, at_b) = (twice_area(c, d, a), twice_area(c, d, b))
   (at_c, at_d) = (twice_area(a, b, c), twice_area(a, b, d))
-  prove at_a - at_b == at_d - at_c
+  prove at_a - at_b == at_d - at_c  // Both averages have the same total weight.
   prove at_a * (b.x - east) - at_b * (a.x - east) == at_d * (c.x - east) - at_c * (d.x - east)
 }

@@ -69,8 +69,6 @@ fn wrap(layout: Layout, visits: [Visit]) -> List<Bend> {
   var bends = List<Bend>()
   var heading = slant(pulleys[0], pulleys[1])  // From one center to the next.
   for i, visit in visits {
-    invariant bends.map(bend => bend.visit) == visits[..i]
-
     (before, here, after) = (pulleys[i], pulleys[i + 1], pulleys[i + 2])
 
     // Each pass after the first is another half turn.

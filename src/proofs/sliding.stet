@@ -160,7 +160,7 @@ proof fn a_triangle_goes_around(post: Point, a: Point, b: Point, c: Point) {
   require is_inside(post, a, b, c)
   claim net_pass(post, a, b) + net_pass(post, b, c) != net_pass(post, a, c)
 
-  areas_balance(post, a, b, c)
+  areas_balance(post, a, b, c)  // So there's a corner on each side of the post's line.
 }
 
 // If `b` is alone on its side of the post's line, both its runs pass the post on the same side.
