@@ -6,6 +6,8 @@
   and the tight hose touches none of the posts in that ring.
 - **How near is "barely grazed"?** The spec gives no numbers. At printed size, a layout is rejected
   if the tight hose bends by less than 25° at a post, or misses one by less than 4 mm.
+- **May the tight hose cross itself at a shallow angle?** It does now, and in a few keys two runs
+  overlap for up to 45 mm, as in medium 285. Rejecting those layouts would break rule 8.
 
 ## Rules that must always hold
 1. The tight hose has the same two ends as the slack one.
@@ -29,4 +31,5 @@
 - Each straight run in the key has one arrow, which points along the hose away from the tap. It's at
   the run's middle, or nearer its start if a later run would cover it there.
 - Saving replaces a file of the same name. `book` makes its folder, and by default puzzles 1 to 10.
-- The exit code is 2 for a wrong command line, and 1 if a file can't be saved.
+- The exit code is 2 for a wrong command line, and 1 if a file can't be saved or a picture can't be
+  printed. It's 101 if an answer can't be printed. A closed pipe stops `book` partway, with 141.

@@ -11,7 +11,8 @@ the slack one, and marks those posts. Both are SVG pages of 190 × 172 mm.
     tmp/main book pages --level easy --first 1 -n 20
 
 `book` saves pages/easy-001-puzzle.svg, pages/easy-001-key.svg and so on, and prints the answers.
-A number from 1 up and a level always give the same puzzle. A hard one takes about a second.
+A number from 1 up and a level always give the same puzzle. A hard one takes about two seconds on
+average, and a few take ten or more.
 
 | Level | Posts | Bends | Loops |
 |-|-|-|-|
@@ -36,6 +37,8 @@ is fair and suits the level, and `picture` draws it.
   its posts to the next leaves each post that it passes on the side where the windings have it, or
   exactly in line. At each post in the answer, it turns toward that post or doubles back around it.
 - The tight hose has the same ends as the slack one.
+- Every crossing that is found is real, and none is missed, unless it's exactly on one of the hose's
+  points. Each loop is closed, and is all of the hose between two segments that cross.
 - Drawing a puzzle's page never calls the solver.
 
 **Checked on every puzzle.** It's proved that no puzzle skips these checks, and that passing them
@@ -47,17 +50,19 @@ is thrown away.
 - The numbers of posts, bends and loops are as in the table above. No post is in the answer twice,
   at most one loop is empty, and the level has as many teasing posts as NOTES.md asks.
 - A hard puzzle has a loop with posts in it, and none of them is in the answer. At any level, the
-  shortest such loop is the one chosen for the key. Finding the loops is only tested.
+  shortest such loop that was found is the one chosen for the key.
 
 **Only tested**
 - That the tight hose's curves hug their posts and clear the others, and that its runs join them
   smoothly.
+- That each innermost crossing gives a loop, which is closed at the very spot where the hose crosses.
+  The counts of loops, and the choice of the shortest, rely on this.
 - That the slack hose is smooth, keeps off the posts and crosses itself cleanly.
 - That the pages show what was solved: the letters, the answer, the numbers, the arrows, the shaded
-  loop and its note, and that the later strand is on top at each crossing. test/pictures.py checks
-  132 finished puzzles from their SVG alone, and solves each again with a simulated rubber band.
-  The solver is also compared with a rubber band on 3,000 scribbles.
-- That a number keeps its puzzle. test/same_puzzles.py pins the posts, hose and answer of 562 of
-  them, though only 10 are hard.
-- The command line, and that the search for a layout ends without a panic. The proofs are about the
-  calls that return.
+  loop and its note. The later strand is on top at each crossing, and nothing covers a mark.
+  test/pictures.py checks 192 finished puzzles from their SVG alone, and solves each again with a
+  simulated rubber band. The solver is also compared with a rubber band on 3,000 scribbles.
+- That a number keeps its puzzle. test/same_puzzles.py pins the posts, hose and answer of 564 of
+  them, though only 12 are hard. A new release of Stet could change them, so run it after one.
+- The command line and the letters that it prints, and that the search for a layout and the drawing
+  end without a panic. The proofs are about the calls that return.
