@@ -15,62 +15,102 @@ const footer = 26 * mm
 const page_width = lawn_width + 2 * side
 const page_height = header + lawn_height + footer
 
-const ink = "#26332a"
+pub const answer_line = lawn_height + 21 * mm
+
+pub const plain_font = "Helvetica, Arial, sans-serif"
+pub const title_font = "Georgia, serif"
+
+pub const ink = "#26332a"
 const red = "#e0482f"
 const dark_red = "#7a1a0c"
 const post_top = "#fffdf5"
 const grass = "#f1f6e4"
 
+// The lettering on a lawn, for the size that it's printed at. A drop is how far below the middle of
+// its circle a letter stands. Halving the usual fonts would take them under 2 mm.
+table Scale | post_font: Int | post_drop: Int | order_font: Int | order_drop: Int | tap_font: Int
+    | note_font: Int | note_line: Int {
+  full | 350 | 125 | 300 | 105 | 320 | 350 | 1
+  half | 410 | 145 | 410 | 145 | 410 | 410 | 0
+}
+
 // The puzzle's page is drawn from the layout alone, so it can't give the answer away.
 pub fn puzzle_page(level: Level, number: Number, shown: Layout) -> Text {
   claim pull.bends never called
 
-  posts =
-    List.filled_by(shown.posts.size, post => post_mark(shown, post, fill: post_top, text: ink))
-  page("Pull the Hose Tight", level, number, """
-    {slack_hose(shown.hose, edge: "#1d4d2b", fill: "#62b868")}
-    {fittings(shown)}
+  page("Pull the Hose Tight", level, number, puzzle_figure(shown))
+}
+
+pub fn key_page(solved: Puzzle) -> Text {
+  page("Pull the Hose Tight: Key", solved.level, solved.number, key_figure(solved))
+}
+
+// The lawn, with the question and a line for the answer below it.
+pub fn puzzle_figure(shown: Layout) -> Html {
+  posts = List.filled_by(shown.posts.size, post => {
+    post_mark(shown, post, :full, fill: post_top, text: ink)
+  })
+
+  """
+    {lawn()}
+    {slack_hose(shown.hose, id_suffix: "", edge: "#1d4d2b", fill: "#62b868")}
+    {fittings(shown, :full)}
     {posts}
     {caption(0, "Both ends stay where they are, and the hose is pulled tight. It slides over itself, but never over a post.")}
     {caption(1, "Which posts will it press against? List them in order, starting from the tap.")}
-    <text y="{lawn_height + 21 * mm}" font-size="420" font-weight="bold">Answer:</text>
+    <text y="{answer_line}" font-size="420" font-weight="bold">Answer:</text>
     <path d="M2000 {lawn_height + 2150}h9000" stroke="{ink}" stroke-width="20"/>
-    """)
+    """
+}
+
+// The solved lawn, with the answer below it.
+pub fn key_figure(solved: Puzzle) -> Html {
+  """
+    {solved_lawn(solved, :full, id_suffix: "")}
+    {caption(0, "The tight hose presses against the dark posts, in the order of their numbers.")}
+    <text id="answer" y="{answer_line}" font-size="420" font-weight="bold">Answer: {solved.answer_text()}</text>
+    """
+}
+
+// The solved lawn at half size. Several share a page, so each needs its own `id_suffix`.
+pub fn half_size_key(solved: Puzzle, id_suffix: Str) -> Html {
+  """
+    <g transform="scale(0.5)">
+    {solved_lawn(solved, :half, id_suffix)}
+    </g>
+    """
 }
 
 // The key lays the tight hose over a faded copy of the slack one.
-pub fn key_page(solved: Puzzle) -> Text {
+fn solved_lawn(solved: Puzzle, scale: Scale, id_suffix: Str) -> Html {
   shown = solved.layout
   answer = solved.tight.answer()
   posts = List.filled_by(shown.posts.size, post => {
     if answer.has(post) {
-      post_mark(shown, post, fill: ink, text: "white")
+      post_mark(shown, post, scale, fill: ink, text: "white")
     } else {
-      post_mark(shown, post, fill: post_top, text: ink)
+      post_mark(shown, post, scale, fill: post_top, text: ink)
     }
   })
 
   places = badge_places(solved)
-  badges = List.filled_by(places.size, i => order_badge(places[i], i + 1))
-  page("Pull the Hose Tight: Key", solved.level, solved.number, """
-    {decoy_marks(solved)}
-    {slack_hose(shown.hose, edge: "#a3c2a2", fill: "#d5e9cd")}
-    {tight_hose(solved.tight.path)}
-    {fittings(shown)}
+  badges = List.filled_by(places.size, i => order_badge(places[i], i + 1, scale))
+  """
+    {lawn()}
+    {decoy_marks(solved, scale, id_suffix)}
+    {slack_hose(shown.hose, id_suffix, edge: "#a3c2a2", fill: "#d5e9cd")}
+    {tight_hose(solved.tight.path, id_suffix)}
+    {fittings(shown, scale)}
     {posts}
     {badges}
-    {caption(0, "The tight hose presses against the dark posts, in the order of their numbers.")}
-    <text id="answer" y="{lawn_height + 21 * mm}" font-size="420" font-weight="bold">Answer: {solved.answer_text()}</text>
-    """)
+    """
 }
 
 fn page(title: Str, level: Level, number: Number, body: Html) -> Text {
   svg: Html = """
-    <svg xmlns="http://www.w3.org/2000/svg" width="{page_width / mm}mm" height="{page_height / mm}mm" viewBox="{-side} {-header} {page_width} {page_height}" font-family="Helvetica, Arial, sans-serif" fill="{ink}">
+    <svg xmlns="http://www.w3.org/2000/svg" width="{page_width / mm}mm" height="{page_height / mm}mm" viewBox="{-side} {-header} {page_width} {page_height}" font-family="{plain_font}" fill="{ink}">
     <rect x="{-side}" y="{-header}" width="{page_width}" height="{page_height}" fill="white"/>
-    <text y="-500" font-family="Georgia, serif" font-size="700" font-weight="bold">{title}</text>
-    <text x="{lawn_width}" y="-500" font-size="420" text-anchor="end">No. {number} · {level.name}</text>
-    <rect width="{lawn_width}" height="{lawn_height}" rx="400" fill="{grass}" stroke="#9db183" stroke-width="40"/>
+    {heading(title, "No. {number} · {level.name}")}
     {body}
     </svg>
 
@@ -78,9 +118,24 @@ fn page(title: Str, level: Level, number: Number, body: Html) -> Text {
   svg.xml()
 }
 
-fn caption(line: Int, words: Str) -> Html {
+// The line above a lawn.
+pub fn heading(title: Str, label: Str) -> Html {
   """
-    <text y="{lawn_height + 750 + 550 * line}" font-size="350">{words}</text>
+    <text y="-500" font-family="{title_font}" font-size="700" font-weight="bold">{title}</text>
+    <text x="{lawn_width}" y="-500" font-size="420" text-anchor="end">{label}</text>
+    """
+}
+
+fn lawn() -> Html {
+  """
+    <rect width="{lawn_width}" height="{lawn_height}" rx="400" fill="{grass}" stroke="#9db183" stroke-width="40"/>
+    """
+}
+
+// A line below a lawn. The answer takes the room of lines 2 and 3.
+pub fn caption(line: Int, words: Str, font: Int = 350) -> Html {
+  """
+    <text y="{lawn_height + 750 + 550 * line}" font-size="{font}">{words}</text>
     """
 }
 
@@ -101,13 +156,13 @@ fn strand(points: [Point], edge: Str, fill: Str) -> Html {
 const bridge_reach = 4
 
 // The later strand is always on top, as when a hose is paid out. So it can't knot around itself.
-fn slack_hose(hose: [Point], edge: Str, fill: Str) -> Html {
+fn slack_hose(hose: [Point], id_suffix: Str, edge: Str, fill: Str) -> Html {
   bridges = loops.crossings(hose).map(crossing => {
     strand(hose[crossing.later - bridge_reach..crossing.later + bridge_reach + 2], edge, fill)
   })
 
   """
-    <g id="slack" fill="none" stroke-linejoin="round">
+    <g id="slack{id_suffix}" fill="none" stroke-linejoin="round">
     {strand(hose, edge, fill)}
     {bridges}
     </g>
@@ -121,7 +176,7 @@ fn Run.heading(self) -> Vec2<F64> { (@to.vector() - @from.vector()) / @length() 
 
 // Each straight run is drawn again over what came before, so that its crossings can be followed,
 // and has an arrow that points away from the tap.
-fn tight_hose(path: [Point]) -> Html {
+fn tight_hose(path: [Point], id_suffix: Str = "") -> Html {
   pieces = List.filled_by(path.size - 1, i => Run { from: path[i], to: path[i + 1] })
   runs = pieces.filter(piece => piece.length() >= F64(mm))  // The others are parts of arcs.
   var marks = List<Html>()
@@ -135,7 +190,7 @@ fn tight_hose(path: [Point]) -> Html {
 
   """
     <g fill="none" stroke-linejoin="round">
-    <polyline id="tight" points="{coordinates(path)}" stroke="{dark_red}" stroke-width="{hose_width}"/>
+    <polyline id="tight{id_suffix}" points="{coordinates(path)}" stroke="{dark_red}" stroke-width="{hose_width}"/>
     <polyline points="{coordinates(path)}" stroke="{red}" stroke-width="{hose_width - 2 * edge_width}"/>
     {marks}
     </g>
@@ -207,37 +262,37 @@ fn room_at(at: Point, solved: Puzzle, badges: [Point]) -> F64 {
   room
 }
 
-fn order_badge(at: Point, order: Int) -> Html {
+fn order_badge(at: Point, order: Int, scale: Scale) -> Html {
   """
-    <g class="order"><circle cx="{at.x}" cy="{at.y}" r="{badge_radius}" fill="white" stroke="{dark_red}" stroke-width="35"/><text x="{at.x}" y="{at.y + 105}" font-size="300" font-weight="bold" text-anchor="middle" fill="{dark_red}">{order}</text></g>
+    <g class="order"><circle cx="{at.x}" cy="{at.y}" r="{badge_radius}" fill="white" stroke="{dark_red}" stroke-width="35"/><text x="{at.x}" y="{at.y + scale.order_drop}" font-size="{scale.order_font}" font-weight="bold" text-anchor="middle" fill="{dark_red}">{order}</text></g>
 
     """
 }
 
-fn decoy_marks(solved: Puzzle) -> Html {
+fn decoy_marks(solved: Puzzle, scale: Scale, id_suffix: Str) -> Html {
   decoy = solved.decoy else return ""
   note = "The shaded loop catches nothing: the hose slips right past {puzzle.letters(solved.decoy_posts())}."
   """
-    <polygon id="decoy" points="{coordinates(decoy.ring)}" fill="#f9e29a"/>
-    {caption(1, note)}
+    <polygon id="decoy{id_suffix}" points="{coordinates(decoy.ring)}" fill="#f9e29a"/>
+    {caption(scale.note_line, note, scale.note_font)}
     """
 }
 
-fn post_mark(shown: Layout, post: Size, fill: Str, text: Str) -> Html {
+fn post_mark(shown: Layout, post: Size, scale: Scale, fill: Str, text: Str) -> Html {
   at = shown.posts[post]
   """
-    <g class="post"><circle cx="{at.x}" cy="{at.y}" r="{post_radius - 25}" fill="{fill}" stroke="#5b3a1e" stroke-width="50"/><text x="{at.x}" y="{at.y + 125}" font-size="350" font-weight="bold" text-anchor="middle" fill="{text}">{puzzle.letter(post)}</text></g>
+    <g class="post"><circle cx="{at.x}" cy="{at.y}" r="{post_radius - 25}" fill="{fill}" stroke="#5b3a1e" stroke-width="50"/><text x="{at.x}" y="{at.y + scale.post_drop}" font-size="{scale.post_font}" font-weight="bold" text-anchor="middle" fill="{text}">{puzzle.letter(post)}</text></g>
 
     """
 }
 
 // The tap and the nozzle. Each has a round hub, which the hose may leave at any angle.
-fn fittings(shown: Layout) -> Html {
+fn fittings(shown: Layout, scale: Scale) -> Html {
   (tap, nozzle) = (shown.tap(), shown.nozzle())
   """
     <g transform="translate({tap.x} {tap.y})" fill="#e3b94e" stroke="#5d4712" stroke-width="35" stroke-linejoin="round">
     <path d="M-900 -110H0V110H-900zM-540 -110V-330H-700V-440H-260V-330H-420V-110z"/><circle r="220"/>
-    <text x="-380" y="620" font-size="320" text-anchor="middle" fill="{ink}" stroke="none">tap</text>
+    <text x="-380" y="620" font-size="{scale.tap_font}" text-anchor="middle" fill="{ink}" stroke="none">tap</text>
     </g>
     <g transform="translate({nozzle.x} {nozzle.y})" fill="#e3b94e" stroke="#5d4712" stroke-width="35" stroke-linejoin="round">
     <path d="M0 -160L470 -70V70L0 160z"/><circle r="220"/>

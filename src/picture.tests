@@ -98,3 +98,19 @@ test "every run of any tight hose has an arrow that can be seen" {
 
   expect drawn_count > 3_000
 }
+
+test "a half-size key has the full one's lines, its own ids, and no font under 2 mm" {
+  made = puzzle.make(:medium, 21)
+  svg = half_size_key(made, "-7").xml()
+  expect strokes_in(svg) == strokes_in(key_page(made))
+
+  elements = svg.split('<').list()
+  expect elements
+      .filter(element => element.contains(" id="))
+      .map(element => attribute(element, "id"))
+    == ["decoy-7", "slack-7", "tight-7"]
+
+  texts = elements.filter(element => element.starts_with("text "))
+  expect texts.size == 9 + 3 + 2  // Posts, bends, the tap and the note.
+  expect texts.all(text => number_in(attribute(text, "font-size")) / 2 >= 2 * mm)
+}
