@@ -39,7 +39,7 @@ fn save_book(folder: Path, level: Level, book: Book) {
   io.make_folders(folder)
   for i in 0..book.count {
     made = puzzle.make(level, book.first + i)
-    name = "{level.name}-{made.number.zero_pad(3)}"
+    name = made.name()
     io.save("{folder}/{name}-puzzle.svg", picture.puzzle_page(level, made.number, made.layout))
     io.save("{folder}/{name}-key.svg", picture.key_page(made))
     Console.print("{name}: {made.answer_text()}")

@@ -142,6 +142,9 @@ pub fn letter(post: Size) -> Str { "ABCDEFGHIJKLMNOPQRSTUVWXYZ"[post..post + 1] 
 // Lists posts as the book prints them, such as "C, A, E".
 pub fn letters(posts: [Size]) -> Text { posts.map(post => letter(post)).join(", ") }
 
+// Such as "easy-007".
+pub fn Puzzle.name(self) -> Text { "{@level.name}-{@number.zero_pad(3)}" }
+
 pub fn Puzzle.answer_text(self) -> Text { letters(@tight.answer()) }
 
 // The posts inside the loop that catches nothing.

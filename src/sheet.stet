@@ -1,0 +1,145 @@
+// Lays out the pages of a volume on its paper. Lengths are from the paper's top left corner.
+import markup
+import ./layout { Layout, lawn_width }
+import ./paging { Paper }
+import ./picture { caption, heading, ink, plain_font, title_font }
+import ./plane { mm }
+import ./puzzle { Level, Puzzle }
+
+// Nothing may come within 10 mm of an edge. The rest is for strokes, and the tails of letters.
+const margin = 12 * mm
+
+pub fn blank(paper: Paper) -> Text { sheet(paper, "") }
+
+fn sheet(paper: Paper, body: Html) -> Text {
+  svg: Html = """
+    <svg xmlns="http://www.w3.org/2000/svg" width="{F64(paper.width) / F64(mm)}mm" height="{F64(paper.height) / F64(mm)}mm" viewBox="0 0 {paper.width} {paper.height}" font-family="{plain_font}" fill="{ink}">
+    <rect width="{paper.width}" height="{paper.height}" fill="white"/>
+    {body}
+    </svg>
+
+    """
+  svg.xml()
+}
+
+// The number is in the outer corner, and odd pages are on the right.
+fn numbered_sheet(paper: Paper, page: Int, body: Html) -> Text {
+  (x, anchor) = if page % 2 == 1 { (paper.width - margin, "end") } else { (margin, "start") }
+  sheet(paper, """
+    {body}
+    <text id="page-number" x="{x}" y="{paper.height - margin}" font-size="350" text-anchor="{anchor}">{page}</text>
+    """)
+}
+
+// Puts something that's as wide as a lawn where it goes on square paper. On taller paper, the extra
+// room is shared above and below.
+fn centered(paper: Paper, body: Html) -> Html {
+  top = 24 * mm + (paper.height - Paper.square.height) / 2
+  """
+    <g transform="translate({(paper.width - lawn_width) / 2} {top})">
+    {body}
+    </g>
+    """
+}
+
+// A line of the contents.
+pub data Entry { name: Text, page: Int }
+
+pub fn contents(paper: Paper, title: Str, entries: [Entry]) -> Text {
+  (left, right) = (35 * mm, lawn_width - 35 * mm)
+  rows: List<Html> = List.filled_by(entries.size, i => {
+    y = 48 * mm + 9 * mm * i
+    """
+      <text x="{left}" y="{y}" font-size="450">{entries[i].name}</text>
+      <text x="{right}" y="{y}" font-size="450" text-anchor="end">page {entries[i].page}</text>
+      <path d="M{left} {y + 250}H{right}" stroke="#9db183" stroke-width="20"/>
+
+      """
+  })
+
+  sheet(paper, centered(paper, """
+    <text x="{lawn_width / 2}" y="{24 * mm}" font-family="{title_font}" font-size="{title_size(title)}" font-weight="bold" text-anchor="middle">{title}</text>
+    {rows}
+    """))
+}
+
+// The largest font, up to 14 mm, in which the title is sure to be no wider than a lawn.
+fn title_size(title: Str) -> Int {
+  min(14 * mm, lawn_width * 100 / title.char_list().sum(letter => greatest_width(letter)))
+}
+
+// In hundredths of the font's size. We don't know which serif font will be used, so these allow for
+// DejaVu Serif Bold, which is very wide.
+table greatest_width(letter: Char) -> Int {
+  'm' or 'w'                            => 115
+  'a'..='z' or '0'..='9' or ' '         => 75
+  '!'..='~'                             => 115
+  'À'..='ſ' or 'Ά'..='џ' or 'ぁ'..='힣' => 140  // Latin, Greek, Cyrillic and East Asian.
+  else                                  => 200
+}
+
+// These words are about easy 215.
+pub fn example(paper: Paper, page: Int, shown: Layout) -> Text {
+  numbered_sheet(paper, page, centered(paper, """
+    {heading("How to solve it", "Worked example")}
+    {picture.puzzle_figure(shown)}
+    {caption(4, "Follow the hose from the tap, and note whether it goes above or below each post that it passes.")}
+    {caption(5, "Where it passes a post and comes straight back on the same side, that slack will pull out.")}
+    """))
+}
+
+pub fn example_key(paper: Paper, page: Int, solved: Puzzle) -> Text {
+  numbered_sheet(paper, page, centered(paper, """
+    {heading("Pulled tight", "The worked example's key")}
+    {picture.key_figure(solved)}
+    {caption(4, "The hose seems to circle C, but it goes below C and comes straight back, so that loop slides off.")}
+    {caption(5, "What's left has to stay below E and above F. So the tight hose bends at E, and then at F.")}
+    """))
+}
+
+// `serial` is the puzzle's number in the volume. This page is given the layout alone, so it can't
+// give the answer away.
+pub fn question(
+  paper: Paper,
+  page: Int,
+  serial: Int,
+  level: Level,
+  shown: Layout,
+  key_page: Int,
+) -> Text {
+  numbered_sheet(paper, page, centered(paper, """
+    {heading("Puzzle {serial}", level.name)}
+    {picture.puzzle_figure(shown)}
+    <text x="{lawn_width}" y="{picture.answer_line}" font-size="350" text-anchor="end">Key on page {key_page}</text>
+    """))
+}
+
+pub data Key { serial: Int, puzzle_page: Int, solved: read Puzzle }
+
+const key_width = lawn_width / 2
+const key_gap = 6 * mm
+
+// The keys go in two columns, across and then down.
+pub fn keys(paper: Paper, page: Int, shown: [Key]) -> Text {
+  left = (paper.width - 2 * key_width - key_gap) / 2
+  row_height = (paper.height - 45 * mm) / (paper.keys_per_page / 2)
+  cells = List.filled_by(shown.size, i => {
+    key_cell(shown[i], x: left + i % 2 * (key_width + key_gap), y: 30 * mm + i / 2 * row_height)
+  })
+
+  numbered_sheet(paper, page, """
+    <text x="{left}" y="{19 * mm}" font-family="{title_font}" font-size="700" font-weight="bold">Answers</text>
+    {cells}
+    """)
+}
+
+fn key_cell(key: Key, x: Int, y: Int) -> Html {
+  """
+    <g class="key" transform="translate({x} {y})">
+    <text y="-180" font-size="300">Puzzle {key.serial}, page {key.puzzle_page}</text>
+    <text x="{key_width}" y="-180" font-size="300" font-weight="bold" text-anchor="end">Answer: {key.solved.answer_text()}</text>
+    {picture.half_size_key(key.solved, "-{key.serial}")}
+    </g>
+
+    """
+}

@@ -1,0 +1,58 @@
+// A whole volume: its puzzles, its pages, and the list that's printed of them.
+import ./paging { Paging, Paper }
+import ./plan { Plan }
+import ./puzzle { Puzzle }
+import ./selection
+import ./sheet
+
+pub type Volume { planned: Plan, puzzles: List<Puzzle>, paging: Paging }
+
+pub fn Volume.new(planned: Plan, paper: Paper) -> Volume {
+  puzzles = selection.choose(planned)
+  Volume { planned, paging: Paging { paper, puzzle_count: puzzles.size }, puzzles }
+}
+
+pub fn Volume.page_count(self) -> Int { @paging.page_count() }
+
+// Draws a page, as SVG.
+pub fn Volume.page(self, page: Int) -> Text {
+  paper = @paging.paper
+  match @paging.content(page) {
+    :contents => sheet.contents(paper, @planned.title, @entries())
+    :example => sheet.example(paper, page, selection.example().layout)
+    :example_key => sheet.example_key(paper, page, selection.example())
+    :puzzle(index) => {
+      made = @puzzles[index]
+      sheet.question(paper, page, index + 1, made.level, made.layout, @paging.key_page(index))
+    }
+    :keys(first, end) => sheet.keys(paper, page, List.filled_by(end - first, i => @key(first + i)))
+    :blank => sheet.blank(paper)
+  }
+}
+
+fn Volume.entries(self) -> List<sheet.Entry> {
+  var entries = List<sheet.Entry>()
+  for i, chapter in @planned.chapters {
+    page = paging.puzzle_page(@planned.chapters[..i].sum(earlier => earlier.count))
+    entries.push(sheet.Entry { name: "Chapter {i + 1} · {chapter.level.name}", page })
+  }
+
+  entries.push(sheet.Entry { name: "Answers", page: @paging.first_key_page() })
+  entries
+}
+
+fn Volume.key(self, index: Int) -> sheet.Key {
+  sheet.Key { serial: index + 1, puzzle_page: paging.puzzle_page(index), solved: @puzzles[index] }
+}
+
+// A line for each puzzle, and then the total.
+pub fn Volume.listing(self) -> List<Text> {
+  var lines = List<Text>()
+  for index, made in @puzzles {
+    pages = "page {paging.puzzle_page(index)}, key on page {@paging.key_page(index)}"
+    lines.push("{index + 1}: {made.name()}, {pages}: {made.answer_text()}")
+  }
+
+  lines.push("{@page_count()} pages")
+  lines
+}
