@@ -1,8 +1,13 @@
 // The command line of the puzzle maker.
 import cli
 import io
+import ./page_files
+import ./paging { Paper }
 import ./picture
+import ./plan
 import ./puzzle { Level, Number }
+import ./selection
+import ./volume { Volume }
 
 // Makes puzzles that ask which garden posts a slack hose will press against when it's pulled tight.
 // The same number and level always give the same puzzle.
@@ -13,9 +18,10 @@ data Options {
 
 type Command =
   | puzzle(number: Number, Output)  // draw the slack hose, as SVG
-  | key(number: Number, Output)     // draw the tight hose over it, and mark the touched posts
-  | answer(number: Number)          // print the posts where the tight hose bends, in order
-  | book(folder: cli.File, Book)    // save many puzzles with their keys, and print their answers
+  | key(number: Number, Output)  // draw the tight hose over it, and mark the touched posts
+  | answer(number: Number)  // print the posts where the tight hose bends, in order
+  | book(folder: cli.File, Book)  // save many puzzles with their keys, and print their answers
+  | volume(plan: cli.File, folder: cli.File, Printing)  // save print-ready pages, as a plan asks
 
 data Output {
   out: cli.File?,  // save the picture here, and don't print it
@@ -26,11 +32,16 @@ data Book {
   count: Count = 10,  // how many puzzles to make
 } where count - 1 <= Int.max_value() - first, "the last puzzle's number is too large"
 
+data Printing {
+  paper: Paper = :square,  // the size of the pages
+}
+
 type Count = Int where it >= 1
 
 Options is cli.Cli { level as "-l --level", command as "COMMAND" }
 Output is cli.Cli { out as "-o --out FILE" }
 Book is cli.Cli { count as "-n --count" }
+Printing is cli.Cli { paper as "--paper" }
 
 fn Output.write(self, svg: Str) { io.save_or_print(@out?.path(), add => add(svg)) }
 
@@ -46,6 +57,13 @@ fn save_book(folder: Path, level: Level, book: Book) {
   }
 }
 
+// The folder isn't touched until every puzzle is chosen.
+fn save_volume(plan_file: Path, folder: Path, paper: Paper) {
+  made = Volume(plan.parse(io.read_text(plan_file)), paper)
+  page_files.save(made, folder)
+  for line in made.listing() { Console.print(line) }
+}
+
 fn run(options: Options) {
   match options.command {
     :puzzle(number, output) => {
@@ -55,11 +73,20 @@ fn run(options: Options) {
     :key(number, output) => output.write(picture.key_page(puzzle.make(options.level, number)))
     :answer(number) => Console.print(puzzle.make(options.level, number).answer_text())
     :book(folder, book) => save_book(folder.path(), options.level, book)
+    :volume(plan_file, folder, printing) =>
+      save_volume(plan_file.path(), folder.path(), printing.paper)
   }
 }
 
 fn main() -> u8 {
   options = cli.read<Options>("hose") catch e { return cli.report(e) }
-  run(options) catch e { return io.report(1, "hose: {e}") }
+  run(options) catch e {
+    return match e {
+      plan.BadPlan(reason) => io.report(2, "hose: {reason}")
+      selection.RanOut(reason) => io.report(1, "hose: {reason}")
+      io.Error(reason) => io.report(1, "hose: {reason}")
+    }
+  }
+
   0
 }

@@ -81,3 +81,171 @@ test "a book that can't be saved is reported, and prints no answers" with scenar
     expect result.exit_code == 1 and result.stdout == "" and result.stderr.starts_with("hose: ")
   })
 }
+
+fn run_volume(plan_text: Str, options: Str = "") -> CommandResult {
+  scenarios.write_file("plan.txt", plan_text)
+  run_command("volume plan.txt out {options}")
+}
+
+test "a volume of one puzzle has eight pages" with scenarios {
+  with_tool(() => {
+    result = run_volume("easy 1\n")
+    stdout = """
+      1: easy-001, page 4, key on page 6: A, E
+      8 pages
+
+      """
+    expect result == CommandResult { stdout }
+  })
+}
+
+test "a volume runs through all three levels" with scenarios {
+  set_time_limit(180s)
+  with_tool(() => {
+    result = run_volume(
+      "title Tangles & Knots <1>\n\n# A gentle start\neasy 9\nmedium 2 bends 4\nhard 2 from 5\n"
+    )
+    stdout = """
+      1: easy-001, page 4, key on page 18: A, E
+      2: easy-002, page 5, key on page 18: F, E
+      3: easy-003, page 6, key on page 18: D, F
+      4: easy-004, page 7, key on page 18: A, D
+      5: easy-006, page 8, key on page 19: D, C
+      6: easy-007, page 9, key on page 19: C, E
+      7: easy-008, page 10, key on page 19: C, D
+      8: easy-009, page 11, key on page 19: B, D
+      9: easy-010, page 12, key on page 20: A, E
+      10: medium-004, page 13, key on page 20: B, G, H, I
+      11: medium-007, page 14, key on page 20: C, D, G, F
+      12: hard-005, page 15, key on page 20: H, F, G, L
+      13: hard-006, page 16, key on page 21: B, C, H, I
+      24 pages
+
+      """
+    expect result == CommandResult { stdout }
+  })
+}
+
+test "a volume on A4 has six keys to a page" with scenarios {
+  with_tool(() => {
+    result = run_volume("easy 3 from 2\neasy 3 bends 3\neasy 4\n", "--paper a4")
+    stdout = """
+      1: easy-002, page 4, key on page 14: F, E
+      2: easy-003, page 5, key on page 14: D, F
+      3: easy-004, page 6, key on page 14: A, D
+      4: easy-034, page 7, key on page 14: C, D, F
+      5: easy-040, page 8, key on page 14: A, B, E
+      6: easy-041, page 9, key on page 14: B, D, E
+      7: easy-001, page 10, key on page 15: A, E
+      8: easy-006, page 11, key on page 15: D, C
+      9: easy-007, page 12, key on page 15: C, E
+      10: easy-008, page 13, key on page 15: C, D
+      16 pages
+
+      """
+    expect result == CommandResult { stdout }
+  })
+}
+
+test "a volume on letter paper leaves out the worked example, and finds decoys" with scenarios {
+  with_tool(() => {
+    result = run_volume(
+      "easy 3 from 214\nmedium 2 to 49 decoy from 21\neasy 1 decoy from 440\n",
+      "--paper letter",
+    )
+    stdout = """
+      1: easy-214, page 4, key on page 10: A, B, C
+      2: easy-216, page 5, key on page 10: D, C
+      3: easy-217, page 6, key on page 10: C, E
+      4: medium-021, page 7, key on page 10: D, H, I
+      5: medium-049, page 8, key on page 10: A, B, H
+      6: easy-460, page 9, key on page 10: B, D
+      12 pages
+
+      """
+    expect result == CommandResult { stdout }
+  })
+}
+
+test "a volume repeats an answer only after five others" with scenarios {
+  with_tool(() => {
+    result =
+      run_volume("easy 1 from 8 to 8\neasy 4 from 1 to 4\neasy 1 from 12\neasy 1 from 14 to 14\n")
+    stdout = """
+      1: easy-008, page 4, key on page 12: C, D
+      2: easy-001, page 5, key on page 12: A, E
+      3: easy-002, page 6, key on page 12: F, E
+      4: easy-003, page 7, key on page 12: D, F
+      5: easy-004, page 8, key on page 13: A, D
+      6: easy-015, page 9, key on page 13: B, D
+      7: easy-014, page 10, key on page 13: C, D
+      16 pages
+
+      """
+    expect result == CommandResult { stdout }
+  })
+}
+
+test "a plan that fails says why, and leaves the folder as it was" with scenarios {
+  (plan_text, exit_code, reason) = each(
+    (
+      "easy 2\n\nmedium 2 decoy to 48\n",
+      1,
+      "line 3: the chapter ran out of numbers, and found 1 of 2",
+    ),
+    (
+      "# Too many bends for the level\nmedium 2\neasy 2 bends 4\n",
+      2,
+      "line 3: the level never has",
+    ),
+    ("easy 2 from 3 from 4\n", 2, "line 1: from, to, bends and decoy may each be given only once"),
+    ("easy 2 to 1\neasy 1 from 2 to 1\n", 2, "line 2: to is below from"),
+    ("title Nothing\n", 2, "the plan has no chapters"),
+  )
+
+  with_tool(() => {
+    for page in ["001", "099"] { scenarios.write_file("out/page-{page}.svg", "old") }
+    result = run_volume(plan_text)
+    expect result.exit_code == exit_code and result.stdout == ""
+    expect result.stderr.starts_with("hose: {reason}")
+    for page in ["001", "099"] { expect read_file("out/page-{page}.svg") == "old" }
+  })
+}
+
+test "a plan that can't be read exits with 1, and an unknown paper with 2" with scenarios {
+  with_tool(() => {
+    missing = run_command("volume plan.txt out")
+    expect missing.exit_code == 1 and missing.stdout == "" and missing.stderr.contains("plan.txt")
+    expect run_volume("easy 1", "--paper a5").exit_code == 2
+  })
+}
+
+test "a volume removes a longer one's pages, and touches no other file" with scenarios {
+  others = [
+    "notes.txt", "page-000.svg", "page-9.svg", "page-0009.svg", "page-629.svg", "page-009.svg.bak",
+    "old-page-009.svg", "page-+09.svg", "page-020.svg/in-a-folder",
+  ]
+
+  with_tool(() => {
+    expect run_volume("easy 5").stdout.ends_with("\n12 pages\n")
+    for name in others { scenarios.write_file("out/{name}", "mine") }
+    scenarios.write_file("out/page-628.svg", "the longest volume's last page")
+
+    expect run_volume("easy 1").exit_code == 0
+    made = Volume(plan.parse("easy 1"), :square)
+    for page in 1..=8 { expect read_file("out/page-00{page}.svg") == made.page(page) }
+    for page in ["009", "010", "011", "012", "628"] {
+      expect read_file("out/page-{page}.svg") is none
+    }
+
+    for name in others { expect read_file("out/{name}") == "mine" }
+  })
+}
+
+test "a volume that can't be saved is reported, and prints no puzzles" with scenarios {
+  with_tool(() => {
+    scenarios.write_file(each("out", "out/page-008.svg/file"), "in the way")
+    result = run_volume("easy 1")
+    expect result.exit_code == 1 and result.stdout == "" and result.stderr.starts_with("hose: ")
+  })
+}

@@ -23,6 +23,9 @@ const first_puzzle_page = 4
 // A folded sheet has four pages.
 const pages_per_sheet = 4
 
+// The length of the longest volume.
+pub const most_pages = Paging { paper: :square, puzzle_count: plan.max_puzzles }.page_count()
+
 pub fn puzzle_page(index: Int) -> Int { first_puzzle_page + index }
 
 // It's even, so that it's on the left and doesn't face the last puzzle.
@@ -77,6 +80,6 @@ pub proof fn keys_start_on_the_left_and_go_in_order(paging: Paging, earlier: Int
 }
 
 pub proof fn pages_fill_whole_sheets(paging: Paging) {
-  claim paging.page_count() % 4 == 0
+  claim paging.page_count() % 4 == 0 and paging.page_count() <= most_pages
   claim paging.page_count() - paging.key_page(paging.puzzle_count - 1) < 4
 }

@@ -7,11 +7,9 @@ fn volume_of(plan_text: Str, paper: Paper = :square) -> Volume {
 // The page's lettering, but for what's on a lawn.
 fn words_on(svg: Str) -> List<Text> {
   texts = svg.split('<').filter(element => element.starts_with("text "))
-  words = texts
+  texts
     .filter(text => not text.contains("text-anchor=\"middle\" fill="))
-    .map(text => { Text(text.cut('>').1 else panic("its tag ends")) })
-
-  words
+    .map(text => Text(text.cut('>').1 else panic("its tag ends")))
 }
 
 test "page 1 has the title, and where each chapter and the answers start" {
