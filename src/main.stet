@@ -59,6 +59,10 @@ fn save_book(folder: Path, level: Level, book: Book) {
 
 // The folder isn't touched until every puzzle is chosen.
 fn save_volume(plan_file: Path, folder: Path, paper: Paper) {
+  claim before page_files.save(_, _) { selection.choose returned _ }
+  claim before Console.print(_) { page_files.save returned _ }
+  claim never uses files except [files.read, page_files.save]
+
   made = Volume(plan.parse(io.read_text(plan_file)), paper)
   page_files.save(made, folder)
   for line in made.listing() { Console.print(line) }

@@ -19,16 +19,74 @@ RanOut is Shown {
 
 pub fn example() -> Puzzle { puzzle.make(example_level, example_number) }
 
+// The ticket's numbers are repeated on purpose, so that a slip in a constant can't change them.
+pub spec fn has_no_repeats(puzzles: [Puzzle]) -> Bool {
+  every i in 0..puzzles.size {
+    not (puzzles[i].level is :easy and puzzles[i].number == 215) and every earlier in 0..i {
+      (puzzles[earlier].level != puzzles[i].level or puzzles[earlier].number != puzzles[i].number)
+        and (i - earlier > 5 or puzzles[earlier].tight.answer() != puzzles[i].tight.answer())
+    }
+  }
+}
+
+// Each chapter has its count of puzzles, right after those of the chapters before it.
+pub spec fn follows(puzzles: [Puzzle], chapters: [Chapter]) -> Bool {
+  puzzles.size == start(chapters, chapters.size) and every c in 0..chapters.size {
+    every i in 0..puzzles.size {
+      if start(chapters, c) <= i < start(chapters, c) + chapters[c].count {
+        belongs(puzzles[i], chapters[c])
+      }
+    }
+  }
+}
+
+pub spec fn start(chapters: [Chapter], c: Int) -> Int {
+  chapters[..c].sum(earlier => earlier.count)
+}
+
+spec fn belongs(made: Puzzle, chapter: Chapter) -> Bool {
+  made.level == chapter.level
+    and chapter.from <= made.number <= chapter.to
+    and (chapter.bends is none or chapter.bends == made.tight.bends.size)
+    and if chapter.needs_decoy { made.decoy is not none }
+}
+
 // Lists the puzzles in the volume's order.
 pub fn choose(wanted: Plan) -> List<Puzzle> {
+  claim if succeeds { has_no_repeats(result) and follows(result, wanted.chapters) }
+  claim if succeeds {
+    every made in result { identical(made, puzzle.make(made.level, made.number)) }
+  }
+
   var taken = List<Puzzle>()
-  for chapter in wanted.chapters { fill(edit taken, chapter) }
+  for c, chapter in wanted.chapters {
+    invariant has_no_repeats(taken) and follows(taken, wanted.chapters[..c])
+    invariant every made in taken { identical(made, puzzle.make(made.level, made.number)) }
+
+    fill(edit taken, chapter)
+  }
+
   taken
 }
 
 fn fill(edit taken: List<Puzzle>, chapter: Chapter) {
+  proved require has_no_repeats(taken)
+  claim has_no_repeats(taken)
+  claim taken.size >= (old taken).size and identical(taken[..(old taken).size], old taken)
+  claim if succeeds { taken.size == (old taken).size + chapter.count }
+  claim every made in taken[(old taken).size..] {
+    belongs(made, chapter) and identical(made, puzzle.make(made.level, made.number))
+  }
+
   var found = 0
   for number in chapter.from..=chapter.to {
+    invariant has_no_repeats(taken)
+    invariant 0 <= found < chapter.count and taken.size == (old taken).size + found
+    invariant identical(taken[..(old taken).size], old taken)
+    invariant every made in taken[(old taken).size..] {
+      belongs(made, chapter) and identical(made, puzzle.make(made.level, made.number))
+    }
+
     // This comes first, since a hard puzzle takes seconds to make.
     if is_used(chapter.level, number, taken) { continue }
 

@@ -4,6 +4,7 @@ import ./layout { Layout, lawn_width }
 import ./paging { Paper }
 import ./picture { caption, heading, ink, plain_font, title_font }
 import ./plane { mm }
+import ./pull
 import ./puzzle { Level, Puzzle }
 
 // Nothing may come within 10 mm of an edge. The rest is for strokes, and the tails of letters.
@@ -107,6 +108,8 @@ pub fn question(
   shown: Layout,
   key_page: Int,
 ) -> Text {
+  claim pull.bends never called
+
   numbered_sheet(paper, page, centered(paper, """
     {heading("Puzzle {serial}", level.name)}
     {picture.puzzle_figure(shown)}

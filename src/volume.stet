@@ -6,6 +6,9 @@ import ./selection
 import ./sheet
 
 pub type Volume { planned: Plan, puzzles: List<Puzzle>, paging: Paging }
+  claim @paging.puzzle_count == @puzzles.size
+  claim selection.has_no_repeats(@puzzles) and selection.follows(@puzzles, @planned.chapters)
+  claim every made in @puzzles { identical(made, puzzle.make(made.level, made.number)) }
 
 pub fn Volume.new(planned: Plan, paper: Paper) -> Volume {
   puzzles = selection.choose(planned)
@@ -31,6 +34,13 @@ pub fn Volume.page(self, page: Int) -> Text {
 }
 
 fn Volume.entries(self) -> List<sheet.Entry> {
+  claim result.size == @planned.chapters.size + 1
+  claim every c in 0..@planned.chapters.size {
+    result[c].page == 4 + selection.start(@planned.chapters, c)
+  }
+
+  claim result[result.size - 1].page == @paging.key_page(0)
+
   var entries = List<sheet.Entry>()
   for i, chapter in @planned.chapters {
     page = paging.puzzle_page(@planned.chapters[..i].sum(earlier => earlier.count))
