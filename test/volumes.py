@@ -1,0 +1,163 @@
+#!/usr/bin/env python3
+"""Makes volumes with the built program, up to the largest, and reads every page back.
+
+What each should hold is worked out again from the ticket's words, with the loose pages of `book`.
+Lengths are in millimetres.
+"""
+import collections
+import functools
+import os
+import pathlib
+import re
+import subprocess
+import xml.etree.ElementTree as xml
+
+from pages import Page, make_book
+
+Paper = collections.namedtuple("Paper", "width height keys_per_page")
+PAPERS = {"square": Paper(210, 210, 4), "a4": Paper(210, 297, 6), "letter": Paper(215.9, 279.4, 6)}
+
+Chapter = collections.namedtuple("Chapter", "level count first bends decoy", defaults=[1, None, False])
+Puzzle = collections.namedtuple("Puzzle", "name level answer question key")
+
+
+@functools.cache
+def loose(level, number):
+    [(name, answer)] = make_book(level, number, 1)
+    question, key = Page(f"book/{name}-puzzle.svg"), Page(f"book/{name}-key.svg")
+    return Puzzle(name, level, ", ".join(answer), question, key)
+
+
+def choose(chapters):
+    taken = []
+    for chapter in chapters:
+        end = len(taken) + chapter.count
+        for number in range(chapter.first, chapter.first + 1000):
+            puzzle = loose(chapter.level, number)
+            if (chapter.bends in (None, len(puzzle.key.dark))
+                    and (puzzle.key.find("decoy") is not None or not chapter.decoy)
+                    and puzzle.name not in ["easy-215"] + [other.name for other in taken]
+                    and puzzle.answer not in [other.answer for other in taken[-5:]]):
+                taken.append(puzzle)
+            if len(taken) == end:
+                break
+    return taken
+
+
+def run_volume(title, chapters, paper_name, folder="out"):
+    lines = [f"{c.level} {c.count} from {c.first}" + f" bends {c.bends}" * bool(c.bends) + " decoy" * c.decoy
+             for c in chapters]
+    pathlib.Path("plan.txt").write_text("\n".join([f"title {title}", *lines]), encoding="utf-8")
+    command = [os.environ["PROGRAM"], "volume", "plan.txt", folder, "--paper", paper_name]
+    return subprocess.run(command, capture_output=True, text=True)
+
+
+def tag(element):
+    return element.tag.split("}")[1]
+
+
+def placed(element, origin=0j, scale=0.01):
+    """Lists each element with where its origin is on the paper, and the length of its unit."""
+    for kind, numbers in re.findall(r"(\w+)\((.*?)\)", element.get("transform", "")):
+        if kind == "translate":
+            origin += complex(*map(float, numbers.split())) * scale
+        else:
+            assert kind == "scale"
+            scale *= float(numbers)
+    yield element, origin, scale
+    for child in element:
+        yield from placed(child, origin, scale)
+
+
+def lawn_scales(root):
+    return [scale for element, _, scale in placed(root) if element.get("rx")]
+
+
+def drawing(root):
+    """The shapes on a lawn, and its letters and numbers. Only ids and fonts may differ from `book`'s."""
+    shapes = [(tag(part), {key: value for key, value in part.items() if key != "id"})
+              for part in root.iter() if tag(part) in ("polyline", "polygon", "circle")]
+    marks = [(mark[1].text, mark[1].get("fill")) for mark in root.iter() if mark.get("class") in ("post", "order")]
+    return shapes, marks, [text for text in words(root) if "shaded" in text]
+
+
+def words(root):
+    return [text.text for text in root.iterfind(".//{*}text")]
+
+
+def check_contents(root, title, chapters, first_key_page):
+    expected, page = [title], 4
+    for i, chapter in enumerate(chapters):
+        expected += [f"Chapter {i + 1} · {chapter.level}", f"page {page}"]
+        page += chapter.count
+    assert words(root) == expected + ["Answers", f"page {first_key_page}"], "the contents are wrong"
+
+
+def check_volume(title, chapters, paper_name):
+    paper, puzzles = PAPERS[paper_name], choose(chapters)
+    result = run_volume(title, chapters, paper_name)
+    assert (result.returncode, result.stderr) == (0, "")
+
+    # Deal out the pages, one at a time.
+    dealt = ["contents", "example", "example key"] + ["puzzle"] * len(puzzles)
+    dealt += ["blank"] * (len(dealt) % 2 == 0)
+    first_key_page = len(dealt) + 1
+    dealt += ["keys" for _ in range(0, len(puzzles), paper.keys_per_page)]
+    dealt += ["blank"] * (-len(dealt) % 4)
+    names = [f"page-{page:03}.svg" for page in range(1, len(dealt) + 1)]
+    assert sorted(os.listdir("out")) == names, "the folder has the wrong files"
+    roots = {page: xml.parse(f"out/{name}").getroot() for page, name in enumerate(names, 1)}
+
+    check_contents(roots[1], title, chapters, first_key_page)
+    assert drawing(roots[2]) == drawing(loose("easy", 215).question.root)
+    assert drawing(roots[3]) == drawing(loose("easy", 215).key.root)
+
+    keys = [(page, key) for page, root in roots.items() for key in root.findall("*[@class='key']")]
+    assert len(keys) == len(puzzles), "each puzzle should have one key"
+    listing = []
+    for i, (puzzle, (key_page, key)) in enumerate(zip(puzzles, keys)):
+        serial, page = i + 1, i + 4
+        assert key_page == first_key_page + i // paper.keys_per_page
+        assert key_page // 2 != page // 2, "a puzzle is in view with its key"
+        assert drawing(roots[page]) == drawing(puzzle.question.root), f"page {page} has another puzzle"
+        assert words(roots[page]) == [f"Puzzle {serial}", puzzle.level, *words(puzzle.question.root)[2:],
+                                      f"Key on page {key_page}", str(page)]
+        assert drawing(key) == drawing(puzzle.key.root), f"key {serial} is for another puzzle"
+        assert words(key)[:2] == [f"Puzzle {serial}, page {page}", f"Answer: {puzzle.answer}"]
+        assert (lawn_scales(roots[page]), lawn_scales(key)) == ([0.01], [0.005]), "the wrong size"
+        listing.append(f"{serial}: {puzzle.name}, page {page}, key on page {key_page}: {puzzle.answer}")
+    assert result.stdout.splitlines() == listing + [f"{len(dealt)} pages"]
+
+    for (page, root), kind in zip(roots.items(), dealt):
+        assert (len(root) == 1) == (kind == "blank"), f"page {page} should be {kind}"
+
+
+def check_only_pages_are_touched():
+    assert run_volume("Short", [Chapter("easy", 1, bends=7)], "a4", "new/out").returncode == 2
+    assert run_volume("Short", [Chapter("easy", 2, first=2**63 - 1)], "a4", "new/out").returncode == 1
+    assert not os.path.exists("new"), "a plan that failed made the folder"
+
+    assert run_volume("Short", [Chapter("easy", 1)], "a4", "new/out").returncode == 0
+    mine = pathlib.Path("new/out/mine.txt")
+    mine.write_text("mine")
+    os.remove("new/out/page-004.svg")
+    os.symlink("mine.txt", "new/out/page-004.svg")
+    assert run_volume("Short", [Chapter("easy", 1)], "a4", "new/out").returncode == 1
+    assert mine.read_text() == "mine", "a page was saved through a link"
+
+
+# 12 chapters and 500 puzzles. Rare wishes start near a match, to save time.
+LARGEST = [
+    Chapter("easy", 150, first=100), Chapter("easy", 20, bends=3), Chapter("easy", 1, first=440, decoy=True),
+    Chapter("easy", 130), Chapter("easy", 50, bends=2), Chapter("medium", 80),
+    Chapter("medium", 10, bends=4), Chapter("medium", 2, decoy=True), Chapter("medium", 54, first=50),
+    Chapter("medium", 1, first=230, bends=5),
+    Chapter("hard", 1, first=91, bends=6), Chapter("hard", 1, first=491, bends=7),
+]
+
+# They share a folder, so each but the first has a longer one's pages to remove.
+check_volume("W" * 40, LARGEST, "square")
+check_volume("Tangles & <Knots> “é”", [Chapter("medium", 12, first=20), Chapter("easy", 7)], "letter")
+check_volume("Ж" * 40, [Chapter("medium", 6, first=21)], "a4")
+check_volume("I", [Chapter("easy", 1)], "square")
+check_only_pages_are_touched()
