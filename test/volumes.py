@@ -6,13 +6,14 @@ Lengths are in millimetres.
 """
 import collections
 import functools
+import itertools
 import os
 import pathlib
 import re
 import subprocess
 import xml.etree.ElementTree as xml
 
-from pages import Page, make_book
+from pages import Page, make_book, points
 
 Paper = collections.namedtuple("Paper", "width height keys_per_page")
 PAPERS = {"square": Paper(210, 210, 4), "a4": Paper(210, 297, 6), "letter": Paper(215.9, 279.4, 6)}
@@ -85,6 +86,76 @@ def words(root):
     return [text.text for text in root.iterfind(".//{*}text")]
 
 
+Box = collections.namedtuple("Box", "left top right bottom")
+
+
+def letter_width(letter):
+    """No less than Helvetica Bold's, as a share of the font's size."""
+    if letter in " ,.:'·fijlrtI":
+        return 0.39
+    if letter in "mwMW&" or not letter.isascii():
+        return 0.95
+    return 0.78 if letter.isupper() else 0.62
+
+
+def text_box(text, origin, scale):
+    size = float(text.get("font-size")) * scale
+    width = size * sum(map(letter_width, text.text))
+    if "Georgia" in text.get("font-family", ""):
+        width *= 1.2
+    elif text.get("font-weight") != "bold":
+        width *= 0.9
+    at = origin + complex(float(text.get("x", 0)), float(text.get("y"))) * scale
+    left = at.real - width * {"start": 0, "middle": 0.5, "end": 1}[text.get("text-anchor", "start")]
+    return Box(left, at.imag - 0.78 * size, left + width, at.imag + 0.22 * size)
+
+
+def shape_box(shape, origin, scale):
+    """Allows 1.5 mm, at full size, for its stroke. A path is a rule or a fitting, so its start will do."""
+    x, y, r, width, height = (float(shape.get(key, 0)) for key in ["cx", "cy", "r", "width", "height"])
+    if shape.get("points"):
+        corners = [at * 100 for at in points(shape)]
+    elif shape.get("d"):
+        corners = [complex(*map(float, re.findall(r"-?\d+", shape.get("d"))[:2]))]
+    else:
+        corners = [complex(x - r, y - r), complex(x + r + width, y + r + height)]
+    xs, ys = zip(*((at.real, at.imag) for at in (origin + corner * scale for corner in corners)))
+    reach = 150 * scale
+    return Box(min(xs) - reach, min(ys) - reach, max(xs) + reach, max(ys) + reach)
+
+
+def overlap(a, b):
+    return a.left < b.right and b.left < a.right and a.top < b.bottom and b.top < a.bottom
+
+
+def check_is_ready_to_print(root, paper, page, is_numbered):
+    assert (root.get("width"), root.get("height")) == (f"{paper.width}mm", f"{paper.height}mm")
+    assert root.get("viewBox") == f"0 0 {round(paper.width * 100)} {round(paper.height * 100)}"
+    ids = [part.get("id") for part in root.iter() if part.get("id")]
+    assert len(ids) == len(set(ids)), "an id is used twice"
+
+    parts = [part for child in root[1:] for part in placed(child)]  # The first child is the white paper.
+    texts = {part[0]: text_box(*part) for part in parts if tag(part[0]) == "text"}
+    shapes = {part[0]: shape_box(*part) for part in parts if tag(part[0]) not in ("text", "g")}
+    for box in [*texts.values(), *shapes.values()]:
+        room = min(box.left, box.top, paper.width - box.right, paper.height - box.bottom)
+        assert room >= 10, f"something on page {page} is near an edge"
+    assert all(box.bottom - box.top >= 2 for box in texts.values()), f"a font on page {page} is small"
+
+    lawns = [box for shape, box in shapes.items() if shape.get("rx")]
+    for boxes in [texts.values(), lawns]:
+        assert not any(overlap(a, b) for a, b in itertools.combinations(boxes, 2)), f"page {page} overlaps"
+    captions = [box for text, box in texts.items() if " " in text.text]
+    assert not any(overlap(a, b) for a in captions for b in lawns), f"page {page} has words on a lawn"
+
+    number = root.find("*[@id='page-number']")
+    assert (number is not None) == is_numbered
+    if is_numbered:
+        box = texts[number]
+        outer_room = paper.width - box.right if page % 2 == 1 else box.left
+        assert number.text == str(page) and outer_room < 15 and paper.height - box.bottom < 15
+
+
 def check_contents(root, title, chapters, first_key_page):
     expected, page = [title], 4
     for i, chapter in enumerate(chapters):
@@ -130,6 +201,7 @@ def check_volume(title, chapters, paper_name):
 
     for (page, root), kind in zip(roots.items(), dealt):
         assert (len(root) == 1) == (kind == "blank"), f"page {page} should be {kind}"
+        check_is_ready_to_print(root, paper, page, is_numbered=kind not in ("contents", "blank"))
 
 
 def check_only_pages_are_touched():
@@ -159,5 +231,5 @@ LARGEST = [
 check_volume("W" * 40, LARGEST, "square")
 check_volume("Tangles & <Knots> “é”", [Chapter("medium", 12, first=20), Chapter("easy", 7)], "letter")
 check_volume("Ж" * 40, [Chapter("medium", 6, first=21)], "a4")
-check_volume("I", [Chapter("easy", 1)], "square")
+check_volume("I", [Chapter("easy", 1)] * 12, "square")
 check_only_pages_are_touched()
