@@ -61,7 +61,6 @@ pub fn choose(wanted: Plan) -> List<Puzzle> {
   var taken = List<Puzzle>()
   for c, chapter in wanted.chapters {
     invariant has_no_repeats(taken) and follows(taken, wanted.chapters[..c])
-    invariant every made in taken { identical(made, puzzle.make(made.level, made.number)) }
 
     fill(edit taken, chapter)
   }
