@@ -9,6 +9,7 @@ the slack one, and marks those posts. Both are SVG pages of 190 × 172 mm.
     tmp/main key 7 --level hard -o key.svg
     tmp/main answer 7 --level hard                   # prints I, K, H, G
     tmp/main book pages --level easy --first 1 -n 20
+    tmp/main volume plan.txt pages --paper a4        # or letter, or square by default
 
 `book` saves pages/easy-001-puzzle.svg, pages/easy-001-key.svg and so on, and prints the answers.
 A number from 1 up and a level always give the same puzzle. A hard one takes about two seconds on
@@ -20,11 +21,37 @@ average, and a few take ten or more.
 | medium, the default | 9 | 3 to 5 | at least one |
 | hard | 12 | 4 to 7 | at least two, and one goes around a post but catches nothing |
 
+## A whole volume
+`volume` reads a plan, and saves print-ready pages as pages/page-001.svg onward: the contents, a
+worked example, a page for each puzzle, and the keys at half size. It removes any pages that a longer
+volume left there, and prints a line for each puzzle. Square paper is 210 × 210 mm.
+
+    # Blank lines and comments are ignored, and the title is optional.
+    title Garden Tangles
+    easy 10
+    medium 8 bends 4 from 100
+    medium 3 decoy
+
+Each chapter has a level, a count, and any of these wishes:
+
+| Wish | Meaning |
+|-|-|
+| `from N`, `to N` | The numbers to try, inclusive. By default 1, and `from` plus 999. |
+| `bends N` | Exactly that many posts in the answer. |
+| `decoy` | Has a loop that catches nothing. |
+
+A plan has up to 12 chapters and 500 puzzles. No puzzle comes twice, and no answer repeats one of the
+five before it. Every number that's tried has to be made, so a rare wish is slow at the hard level:
+the first hard puzzle with seven bends may be hundreds of numbers on. NOTES.md has the other rules.
+
 ## How it works
 `hose` lays a smooth random hose, and `scatter` puts posts around it. `passes` records each time the
 hose goes above or below a post, and cancels the passes that undo each other. `pull` finds the posts
 that catch what's left, and `tight` wraps the hose around them. `puzzle` keeps trying until a layout
 is fair and suits the level, and `picture` draws it.
+
+For a volume, `plan` reads the plan, `selection` chooses the puzzles, and `paging` says what goes on
+each page. `volume` joins those, `sheet` lays out each page, and `page_files` saves them.
 
 ## How sure it is
 **Proved,** for any posts and any hose. The longer arguments are in src/proofs.
@@ -40,6 +67,16 @@ is fair and suits the level, and `picture` draws it.
 - Every crossing that is found is real, and none is missed, unless it's exactly on one of the hose's
   points. Each loop is closed, and is all of the hose between two segments that cross.
 - Drawing a puzzle's page never calls the solver.
+
+**Proved,** for any plan that makes a volume, and any paper.
+- Each chapter has its count of puzzles, which are of its level and numbers and meet its wishes. None
+  comes twice, is the worked example, or has the answer of one of the five before it.
+- Each is the very puzzle that the other commands make from its level and number.
+- Each puzzle is given exactly one page, and its key exactly one, and the two never face each other.
+  The page numbers worked out for puzzles, keys and the contents are those pages. Printing the right
+  puzzle and numbers on each page is only tested.
+- Keys go in order from an even page, and the total is a multiple of four.
+- No file is changed until every puzzle is chosen, and no puzzle is listed until the save succeeds.
 
 **Checked on every puzzle.** It's proved that no puzzle skips these checks, and that passing them
 means what is said here. A layout that fails the first stops the program, and one that fails another
@@ -64,5 +101,11 @@ is thrown away.
   simulated rubber band. The solver is also compared with a rubber band on 3,000 scribbles.
 - That a number keeps its puzzle. test/same_puzzles.py pins the posts, hose and answer of 564 of
   them, though only 12 are hard. A new release of Stet could change them, so run it after one.
+- That a plan is read rightly, that a chapter takes the first puzzles that it may and only runs out
+  when it must, and that only a longer volume's pages are removed.
+- That a volume's pages show the right puzzles, keys and references, and keep to the rules for margins,
+  fonts and lettering. test/volumes.py reads back four volumes, one of them with 500 puzzles. It
+  estimates the widths of letters, since the fonts are the printer's. A title of rare signs that are
+  more than twice as wide as they're high could run into the margin.
 - The command line and the letters that it prints, and that the search for a layout and the drawing
   end without a panic. The proofs are about the calls that return.
