@@ -1,9 +1,10 @@
 # Notes
 
 ## Open questions
-- **Which files are "pages left there by a longer volume"?** We go by the name: a plain file from
-  page-001.svg to page-628.svg, which is as far as a volume can go. So a file of your own with such
-  a name is replaced or removed too.
+- **May a short chapter cost one blank page?** With `--keys chapter`, the ticket starts a chapter's
+  keys straight after its last puzzle, odd page or even. But if that puzzle is on an even page and the
+  chapter's keys all fit on one page, as in `easy 3`, the puzzle would face its own key. Rule 9 forbids
+  that, so we keep the rule, and put one blank page before those keys. No other chapter gets one.
 
 ## Rules that must always hold
 1. The tight hose has the same two ends as the slack one.
@@ -19,8 +20,9 @@
    to how hoses or posts are chosen, or to which layouts are rejected, would break this.
 9. Wherever a volume lies open, no numbered puzzle is in view with its own key or answer.
 10. Each puzzle appears once in a volume and has exactly one key, and every printed page reference
-    is right.
+    is right, wherever the keys are.
 11. A volume's puzzle is the very one that its level and number have always given.
+12. Without `--keys`, or with `back`, every page and printed line is as it was before that option.
 
 ## Other rules
 - The hose slides freely over itself. A later strand is always drawn on top, so it can't knot.
@@ -53,10 +55,19 @@
 
 ### A volume's pages
 - Page 1 has the contents, pages 2 and 3 the worked example, and each puzzle has a page from 4 on.
-  Keys start on the next even page, and blank pages bring the total to a multiple of four.
+  Blank pages at the end bring the total to a multiple of four.
+- With `--keys back`, the keys start on the first even page after the last puzzle, and the contents
+  end with an "Answers" line.
+- With `--keys chapter`, a chapter's keys start straight after its last puzzle, or a page later where
+  rule 9 needs it. The next chapter starts straight after them, so no page of keys mixes chapters. A
+  chapter's line in the contents reads "page 4, answers on page 9", and there's no "Answers" line.
+- `--keys` doesn't change which puzzles are chosen, or their numbers in the volume.
 - Keys are half size, and go across the page and then down. Their lettering shrinks by less.
 - Nothing comes within 10 mm of an edge, no font is under 2 mm, and no lettering overlaps. The title
   stays on one line, so a long one is set smaller.
 - A page shows a puzzle's number in the volume. The number that made it is only in the printed list.
+- A longer volume's pages are known by name alone: a plain file from page-001.svg to page-648.svg,
+  which is as far as a volume can go with either `--keys`. So a file of your own with such a name is
+  replaced or removed too.
 - The list is printed once every page is saved and the old ones are removed. A failed save exits with
   1 and prints no list, but may leave pages of both volumes in the folder until the next good run.
