@@ -222,19 +222,20 @@ test "a plan that can't be read exits with 1, and an unknown paper with 2" with 
 
 test "a volume removes a longer one's pages, and touches no other file" with scenarios {
   others = [
-    "notes.txt", "page-000.svg", "page-9.svg", "page-0009.svg", "page-629.svg", "page-009.svg.bak",
+    "notes.txt", "page-000.svg", "page-9.svg", "page-0009.svg", "page-649.svg", "page-009.svg.bak",
     "old-page-009.svg", "page-+09.svg", "page-020.svg/in-a-folder",
   ]
 
   with_tool(() => {
     expect run_volume("easy 5").stdout.ends_with("\n12 pages\n")
     for name in others { scenarios.write_file("out/{name}", "mine") }
-    scenarios.write_file("out/page-628.svg", "the longest volume's last page")
+    scenarios.write_file("out/page-628.svg", "the last page of the longest with keys at the back")
+    scenarios.write_file("out/page-648.svg", "the longest volume's last page")
 
     expect run_volume("easy 1").exit_code == 0
     made = Volume(plan.parse("easy 1"), :square)
     for page in 1..=8 { expect read_file("out/page-00{page}.svg") == made.page(page) }
-    for page in ["009", "010", "011", "012", "628"] {
+    for page in ["009", "010", "011", "012", "628", "648"] {
       expect read_file("out/page-{page}.svg") is none
     }
 

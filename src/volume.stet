@@ -6,13 +6,13 @@ import ./selection
 import ./sheet
 
 pub type Volume { planned: Plan, puzzles: List<Puzzle>, paging: Paging }
-  claim @paging.puzzle_count == @puzzles.size
+  claim @paging.puzzle_count() == @puzzles.size
   claim selection.has_no_repeats(@puzzles) and selection.follows(@puzzles, @planned.chapters)
   claim every made in @puzzles { identical(made, puzzle.make(made.level, made.number)) }
 
 pub fn Volume.new(planned: Plan, paper: Paper) -> Volume {
   puzzles = selection.choose(planned)
-  Volume { planned, paging: Paging { paper, puzzle_count: puzzles.size }, puzzles }
+  Volume { planned, paging: Paging(planned, paper, :back), puzzles }
 }
 
 pub fn Volume.page_count(self) -> Int { @paging.page_count() }
@@ -43,23 +43,23 @@ fn Volume.entries(self) -> List<sheet.Entry> {
 
   var entries = List<sheet.Entry>()
   for i, chapter in @planned.chapters {
-    page = paging.puzzle_page(@planned.chapters[..i].sum(earlier => earlier.count))
+    page = @paging.puzzle_page(@planned.chapters[..i].sum(earlier => earlier.count))
     entries.push(sheet.Entry { name: "Chapter {i + 1} · {chapter.level.name}", page })
   }
 
-  entries.push(sheet.Entry { name: "Answers", page: @paging.first_key_page() })
+  entries.push(sheet.Entry { name: "Answers", page: @paging.key_page(0) })
   entries
 }
 
 fn Volume.key(self, index: Int) -> sheet.Key {
-  sheet.Key { serial: index + 1, puzzle_page: paging.puzzle_page(index), solved: @puzzles[index] }
+  sheet.Key { serial: index + 1, puzzle_page: @paging.puzzle_page(index), solved: @puzzles[index] }
 }
 
 // A line for each puzzle, and then the total.
 pub fn Volume.listing(self) -> List<Text> {
   var lines = List<Text>()
   for index, made in @puzzles {
-    pages = "page {paging.puzzle_page(index)}, key on page {@paging.key_page(index)}"
+    pages = "page {@paging.puzzle_page(index)}, key on page {@paging.key_page(index)}"
     lines.push("{index + 1}: {made.name()}, {pages}: {made.answer_text()}")
   }
 
