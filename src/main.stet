@@ -2,7 +2,7 @@
 import cli
 import io
 import ./page_files
-import ./paging { Paper }
+import ./paging { KeyPlace, Paper }
 import ./picture
 import ./plan
 import ./puzzle { Level, Number }
@@ -34,6 +34,7 @@ data Book {
 
 data Printing {
   paper: Paper = :square,  // the size of the pages
+  keys: KeyPlace = :back,  // put all the keys at the back, or each chapter's right after it
 }
 
 type Count = Int where it >= 1
@@ -41,7 +42,7 @@ type Count = Int where it >= 1
 Options is cli.Cli { level as "-l --level", command as "COMMAND" }
 Output is cli.Cli { out as "-o --out FILE" }
 Book is cli.Cli { count as "-n --count" }
-Printing is cli.Cli { paper as "--paper" }
+Printing is cli.Cli { paper as "--paper", keys as "--keys" }
 
 fn Output.write(self, svg: Str) { io.save_or_print(@out?.path(), add => add(svg)) }
 
@@ -58,12 +59,12 @@ fn save_book(folder: Path, level: Level, book: Book) {
 }
 
 // The folder isn't touched until every puzzle is chosen.
-fn save_volume(plan_file: Path, folder: Path, paper: Paper) {
+fn save_volume(plan_file: Path, folder: Path, printing: Printing) {
   claim before page_files.save(_, _) { selection.choose returned _ }
   claim before Console.print(_) { page_files.save returned _ }
   claim never uses files except [files.read, page_files.save]
 
-  made = Volume(plan.parse(io.read_text(plan_file)), paper)
+  made = Volume(plan.parse(io.read_text(plan_file)), printing.paper, printing.keys)
   page_files.save(made, folder)
   for line in made.listing() { Console.print(line) }
 }
@@ -77,8 +78,7 @@ fn run(options: Options) {
     :key(number, output) => output.write(picture.key_page(puzzle.make(options.level, number)))
     :answer(number) => Console.print(puzzle.make(options.level, number).answer_text())
     :book(folder, book) => save_book(folder.path(), options.level, book)
-    :volume(plan_file, folder, printing) =>
-      save_volume(plan_file.path(), folder.path(), printing.paper)
+    :volume(plan_file, folder, printing) => save_volume(plan_file.path(), folder.path(), printing)
   }
 }
 

@@ -43,16 +43,23 @@ fn centered(paper: Paper, body: Html) -> Html {
     """
 }
 
-// A line of the contents.
-pub data Entry { name: Text, page: Int }
+// A line of the contents. It has a `key_page` if it's for a chapter that has its own keys.
+pub data Entry { name: Text, page: Int, key_page: Int? }
+
+fn Entry.pages(self) -> Text {
+  key_page = @key_page else return "page {@page}"
+  "page {@page}, answers on page {key_page}"
+}
 
 pub fn contents(paper: Paper, title: Str, entries: [Entry]) -> Text {
-  (left, right) = (35 * mm, lawn_width - 35 * mm)
+  // A line with two page numbers needs more room, or it could run into the chapter's name.
+  indent = if entries.any(entry => entry.key_page is not none) { 20 * mm } else { 35 * mm }
+  (left, right) = (indent, lawn_width - indent)
   rows: List<Html> = List.filled_by(entries.size, i => {
     y = 48 * mm + 9 * mm * i
     """
       <text x="{left}" y="{y}" font-size="450">{entries[i].name}</text>
-      <text x="{right}" y="{y}" font-size="450" text-anchor="end">page {entries[i].page}</text>
+      <text x="{right}" y="{y}" font-size="450" text-anchor="end">{entries[i].pages()}</text>
       <path d="M{left} {y + 250}H{right}" stroke="#9db183" stroke-width="20"/>
 
       """

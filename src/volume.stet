@@ -1,5 +1,5 @@
 // A whole volume: its puzzles, its pages, and the list that's printed of them.
-import ./paging { Paging, Paper }
+import ./paging { KeyPlace, Paging, Paper }
 import ./plan { Plan }
 import ./puzzle { Puzzle }
 import ./selection
@@ -10,9 +10,9 @@ pub type Volume { planned: Plan, puzzles: List<Puzzle>, paging: Paging }
   claim selection.has_no_repeats(@puzzles) and selection.follows(@puzzles, @planned.chapters)
   claim every made in @puzzles { identical(made, puzzle.make(made.level, made.number)) }
 
-pub fn Volume.new(planned: Plan, paper: Paper) -> Volume {
+pub fn Volume.new(planned: Plan, paper: Paper, key_place: KeyPlace) -> Volume {
   puzzles = selection.choose(planned)
-  Volume { planned, paging: Paging(planned, paper, :back), puzzles }
+  Volume { planned, paging: Paging(planned, paper, key_place), puzzles }
 }
 
 pub fn Volume.page_count(self) -> Int { @paging.page_count() }
@@ -34,20 +34,31 @@ pub fn Volume.page(self, page: Int) -> Text {
 }
 
 fn Volume.entries(self) -> List<sheet.Entry> {
-  claim result.size == @planned.chapters.size + 1
+  claim result.size == @planned.chapters.size + if @paging.key_place is :back { 1 } else { 0 }
   claim every c in 0..@planned.chapters.size {
-    result[c].page == 4 + selection.start(@planned.chapters, c)
+    first = selection.start(@planned.chapters, c)
+    result[c].page == @paging.puzzle_page(first) and match @paging.key_place {
+      :back => result[c].key_page is none
+      :chapter => result[c].key_page == @paging.key_page(first)
+    }
   }
 
-  claim result[result.size - 1].page == @paging.key_page(0)
+  claim if @paging.key_place is :back { result[result.size - 1].page == @paging.key_page(0) }
 
   var entries = List<sheet.Entry>()
   for i, chapter in @planned.chapters {
-    page = @paging.puzzle_page(@planned.chapters[..i].sum(earlier => earlier.count))
-    entries.push(sheet.Entry { name: "Chapter {i + 1} · {chapter.level.name}", page })
+    first = @planned.chapters[..i].sum(earlier => earlier.count)
+    entries.push(sheet.Entry {
+      name: "Chapter {i + 1} · {chapter.level.name}",
+      page: @paging.puzzle_page(first),
+      key_page: if @paging.key_place is :chapter { @paging.key_page(first) } else { none },
+    })
   }
 
-  entries.push(sheet.Entry { name: "Answers", page: @paging.key_page(0) })
+  if @paging.key_place is :back {
+    entries.push(sheet.Entry { name: "Answers", page: @paging.key_page(0), key_page: none })
+  }
+
   entries
 }
 

@@ -1,7 +1,7 @@
 import ./picture
 
-fn volume_of(plan_text: Str, paper: Paper = :square) -> Volume {
-  Volume(plan.parse(plan_text), paper)
+fn volume_of(plan_text: Str, paper: Paper = :square, key_place: KeyPlace = :back) -> Volume {
+  Volume(plan.parse(plan_text), paper, key_place)
 }
 
 // The page's lettering, but for what's on a lawn.
@@ -26,6 +26,18 @@ test "page 1 has the title, and where each chapter and the answers start" {
   ]
 }
 
+test "with keys after each chapter, page 1 says where they start, and has no Answers line" {
+  expect words_on(volume_of("easy 5\nmedium 2\neasy 1", key_place: :chapter).page(1)) == [
+    "Pull the Hose Tight",
+    "Chapter 1 · easy",
+    "page 4, answers on page 9",
+    "Chapter 2 · medium",
+    "page 11, answers on page 14",
+    "Chapter 3 · easy",
+    "page 15, answers on page 16",
+  ]
+}
+
 test "the worked example is easy 215, which its explanation fits" {
   (made, example) = (volume_of("easy 1"), puzzle.make(:easy, 215))
   expect made.page(2).contains(picture.puzzle_figure(example.layout).xml())
@@ -45,6 +57,13 @@ test "a key has its puzzle's number, page and answer" {
   expect svg.contains(picture.half_size_key(puzzle.make(:easy, 6), "-5").xml())
   expect words_on(svg)
     == ["Answers", "Puzzle 5, page 8", "Answer: D, C", "Puzzle 6, page 9", "Answer: C, D, F", "11"]
+}
+
+test "a later chapter's puzzle and its key give each other's pages" {
+  made = volume_of("easy 5\nmedium 1", key_place: :chapter)
+  expect words_on(made.page(11))[..2] == ["Puzzle 6", "medium"]
+  expect words_on(made.page(11))[4..] == ["Answer:", "Key on page 12", "11"]
+  expect words_on(made.page(12)) == ["Answers", "Puzzle 6, page 11", "Answer: C, D, F", "12"]
 }
 
 test "every page has the paper's size, and a number unless it's the first or blank" {
