@@ -45,11 +45,12 @@ def choose(chapters):
     return taken
 
 
-def run_volume(title, chapters, paper_name, folder="out"):
+def run_volume(title, chapters, paper_name, folder="out", key_place=None):
     lines = [f"{c.level} {c.count} from {c.first}" + f" bends {c.bends}" * bool(c.bends) + " decoy" * c.decoy
              for c in chapters]
     pathlib.Path("plan.txt").write_text("\n".join([f"title {title}", *lines]), encoding="utf-8")
     command = [os.environ["PROGRAM"], "volume", "plan.txt", folder, "--paper", paper_name]
+    command += ["--keys", key_place] * bool(key_place)
     return subprocess.run(command, capture_output=True, text=True)
 
 
@@ -156,30 +157,45 @@ def check_is_ready_to_print(root, paper, page, is_numbered):
         assert number.text == str(page) and outer_room < 15 and paper.height - box.bottom < 15
 
 
-def check_contents(root, title, chapters, first_key_page):
-    expected, page = [title], 4
+def deal(chapters, paper, key_place):
+    """Deals out the pages, one at a time. Returns their kinds, and the page of each puzzle and key."""
+    counts = [chapter.count for chapter in chapters]
+    dealt, pages, key_pages = ["contents", "example", "example key"], [], []
+    for count in counts if key_place == "chapter" else [sum(counts)]:
+        for _ in range(count):
+            dealt.append("puzzle")
+            pages.append(len(dealt))
+        groups = [range(count)[i:i + paper.keys_per_page] for i in range(0, count, paper.keys_per_page)]
+        next_page_faces_last_puzzle = len(dealt) % 2 == 0
+        if next_page_faces_last_puzzle and (key_place != "chapter" or count - 1 in groups[0]):
+            dealt.append("blank")
+        for group in groups:
+            dealt.append("keys")
+            key_pages += [len(dealt)] * len(group)
+    return dealt + ["blank"] * (-len(dealt) % 4), pages, key_pages
+
+
+def check_contents(root, title, chapters, key_place, pages, key_pages):
+    expected, first = [title], 0
     for i, chapter in enumerate(chapters):
-        expected += [f"Chapter {i + 1} · {chapter.level}", f"page {page}"]
-        page += chapter.count
-    assert words(root) == expected + ["Answers", f"page {first_key_page}"], "the contents are wrong"
+        answers = f", answers on page {key_pages[first]}" * (key_place == "chapter")
+        expected += [f"Chapter {i + 1} · {chapter.level}", f"page {pages[first]}{answers}"]
+        first += chapter.count
+    expected += ["Answers", f"page {key_pages[0]}"] * (key_place != "chapter")
+    assert words(root) == expected, "the contents are wrong"
 
 
-def check_volume(title, chapters, paper_name):
+def check_volume(title, chapters, paper_name, key_place=None):
     paper, puzzles = PAPERS[paper_name], choose(chapters)
-    result = run_volume(title, chapters, paper_name)
+    result = run_volume(title, chapters, paper_name, key_place=key_place)
     assert (result.returncode, result.stderr) == (0, "")
 
-    # Deal out the pages, one at a time.
-    dealt = ["contents", "example", "example key"] + ["puzzle"] * len(puzzles)
-    dealt += ["blank"] * (len(dealt) % 2 == 0)
-    first_key_page = len(dealt) + 1
-    dealt += ["keys" for _ in range(0, len(puzzles), paper.keys_per_page)]
-    dealt += ["blank"] * (-len(dealt) % 4)
+    dealt, pages, key_pages = deal(chapters, paper, key_place)
     names = [f"page-{page:03}.svg" for page in range(1, len(dealt) + 1)]
     assert sorted(os.listdir("out")) == names, "the folder has the wrong files"
     roots = {page: xml.parse(f"out/{name}").getroot() for page, name in enumerate(names, 1)}
 
-    check_contents(roots[1], title, chapters, first_key_page)
+    check_contents(roots[1], title, chapters, key_place, pages, key_pages)
     assert drawing(roots[2]) == drawing(loose("easy", 215).question.root)
     assert drawing(roots[3]) == drawing(loose("easy", 215).key.root)
 
@@ -187,8 +203,8 @@ def check_volume(title, chapters, paper_name):
     assert len(keys) == len(puzzles), "each puzzle should have one key"
     listing = []
     for i, (puzzle, (key_page, key)) in enumerate(zip(puzzles, keys)):
-        serial, page = i + 1, i + 4
-        assert key_page == first_key_page + i // paper.keys_per_page
+        serial, page = i + 1, pages[i]
+        assert key_page == key_pages[i]
         assert key_page // 2 != page // 2, "a puzzle is in view with its key"
         assert drawing(roots[page]) == drawing(puzzle.question.root), f"page {page} has another puzzle"
         assert words(roots[page]) == [f"Puzzle {serial}", puzzle.level, *words(puzzle.question.root)[2:],
@@ -227,9 +243,18 @@ LARGEST = [
     Chapter("hard", 1, first=91, bends=6), Chapter("hard", 1, first=491, bends=7),
 ]
 
-# They share a folder, so each but the first has a longer one's pages to remove.
+# With keys after each chapter, this has the most pages that a volume can.
+LONGEST = [Chapter("easy", 1), *[Chapter("medium", 2)] * 10, Chapter("easy", 479)]
+
+# They share a folder, so most have a longer one's pages to remove, whichever way it was laid out.
+check_volume("W" * 40, LONGEST, "square", "chapter")
+assert len(os.listdir("out")) == 648
 check_volume("W" * 40, LARGEST, "square")
+# Late medium chapters have the widest lines in the contents.
+check_volume("Late", [Chapter("easy", 90), *[Chapter("medium", n) for n in [1, 2, 6, 7, 1, 5, 2, 3, 1, 1, 4]]],
+             "a4", "chapter")
 check_volume("Tangles & <Knots> “é”", [Chapter("medium", 12, first=20), Chapter("easy", 7)], "letter")
 check_volume("Ж" * 40, [Chapter("medium", 6, first=21)], "a4")
+check_volume("I", [Chapter("easy", 1)] * 12, "letter", "chapter")
 check_volume("I", [Chapter("easy", 1)] * 12, "square")
 check_only_pages_are_touched()
