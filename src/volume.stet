@@ -7,6 +7,7 @@ import ./sheet
 
 pub type Volume { planned: Plan, puzzles: List<Puzzle>, paging: Paging }
   claim @paging.puzzle_count() == @puzzles.size
+  claim identical(@paging, Paging(@planned, @paging.paper, @paging.key_place))
   claim selection.has_no_repeats(@puzzles) and selection.follows(@puzzles, @planned.chapters)
   claim every made in @puzzles { identical(made, puzzle.make(made.level, made.number)) }
 
