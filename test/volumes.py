@@ -6,6 +6,7 @@ Lengths are in millimetres.
 """
 import collections
 import functools
+import hashlib
 import itertools
 import os
 import pathlib
@@ -220,6 +221,16 @@ def check_volume(title, chapters, paper_name, key_place=None):
         check_is_ready_to_print(root, paper, page, is_numbered=kind not in ("contents", "blank"))
 
 
+def check_keys_at_the_back_are_as_they_were():
+    """The digests are of the list and the pages that the program made before it had --keys."""
+    digests = {"square": "c4daf2da48e739a9", "a4": "771fd77c4467263c", "letter": "e4af1db1acb3b103"}
+    chapters = [Chapter("easy", 7), Chapter("medium", 2, first=21)]
+    for (paper_name, digest), key_place in itertools.product(digests.items(), [None, "back"]):
+        made = run_volume("Pinned", chapters, paper_name, key_place=key_place).stdout.encode()
+        made += b"".join(page.read_bytes() for page in sorted(pathlib.Path("out").iterdir()))
+        assert hashlib.sha256(made).hexdigest()[:16] == digest, f"the volume on {paper_name} has changed"
+
+
 def check_only_pages_are_touched():
     assert run_volume("Short", [Chapter("easy", 1, bends=7)], "a4", "new/out").returncode == 2
     assert run_volume("Short", [Chapter("easy", 2, first=2**63 - 1)], "a4", "new/out").returncode == 1
@@ -257,4 +268,5 @@ check_volume("Tangles & <Knots> “é”", [Chapter("medium", 12, first=20), Cha
 check_volume("Ж" * 40, [Chapter("medium", 6, first=21)], "a4")
 check_volume("I", [Chapter("easy", 1)] * 12, "letter", "chapter")
 check_volume("I", [Chapter("easy", 1)] * 12, "square")
+check_keys_at_the_back_are_as_they_were()
 check_only_pages_are_touched()
