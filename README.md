@@ -10,6 +10,7 @@ the slack one, and marks those posts. Both are SVG pages of 190 × 172 mm.
     tmp/main answer 7 --level hard                   # prints I, K, H, G
     tmp/main book pages --level easy --first 1 -n 20
     tmp/main volume plan.txt pages --paper a4        # or letter, or square by default
+    tmp/main volume plan.txt pages --keys chapter    # or back by default
 
 `book` saves pages/easy-001-puzzle.svg, pages/easy-001-key.svg and so on, and prints the answers.
 A number from 1 up and a level always give the same puzzle. A hard one takes about two seconds on
@@ -25,6 +26,10 @@ average, and a few take ten or more.
 `volume` reads a plan, and saves print-ready pages as pages/page-001.svg onward: the contents, a
 worked example, a page for each puzzle, and the keys at half size. It removes any pages that a longer
 volume left there, and prints a line for each puzzle. Square paper is 210 × 210 mm.
+
+The keys are all at the back, unless `--keys chapter` puts each chapter's right after it. They then
+start on the very next page, with one exception: if the chapter's last puzzle would face its own key,
+a blank page comes first. That only happens to a chapter with a single page of keys.
 
     # Blank lines and comments are ignored, and the title is optional.
     title Garden Tangles
@@ -68,14 +73,18 @@ each page. `volume` joins those, `sheet` lays out each page, and `page_files` sa
   points. Each loop is closed, and is all of the hose between two segments that cross.
 - Drawing a puzzle's page never calls the solver.
 
-**Proved,** for any plan that makes a volume, and any paper.
+**Proved,** for any plan that makes a volume, on any paper and wherever the keys are.
 - Each chapter has its count of puzzles, which are of its level and numbers and meet its wishes. None
   comes twice, is the worked example, or has the answer of one of the five before it.
 - Each is the very puzzle that the other commands make from its level and number.
 - Each puzzle is given exactly one page, and its key exactly one, and the two never face each other.
   The page numbers worked out for puzzles, keys and the contents are those pages. Printing the right
   puzzle and numbers on each page is only tested.
-- Keys go in order from an even page, and the total is a multiple of four.
+- Keys go in order, and at the back they start on the first even page after the puzzles. The total is
+  a multiple of four, and at most 648.
+- With `--keys chapter`, a chapter's keys start on the page after its last puzzle, or one later just
+  when that puzzle would face its key. The next chapter starts on the page after them, so no page of
+  keys mixes chapters.
 - No file is changed until every puzzle is chosen, and no puzzle is listed until the save succeeds.
 
 **Checked on every puzzle.** It's proved that no puzzle skips these checks, and that passing them
@@ -104,8 +113,10 @@ is thrown away.
 - That a plan is read rightly, that a chapter takes the first puzzles that it may and only runs out
   when it must, and that only a longer volume's pages are removed.
 - That a volume's pages show the right puzzles, keys and references, and keep to the rules for margins,
-  fonts and lettering. test/volumes.py reads back four volumes, one of them with 500 puzzles. It
+  fonts and lettering. test/volumes.py reads back seven volumes, two of them with 500 puzzles. It
   estimates the widths of letters, since the fonts are the printer's. A title of rare signs that are
   more than twice as wide as they're high could run into the margin.
+- That a volume with its keys at the back is, byte for byte, what it was before `--keys`. One plan is
+  pinned on each paper.
 - The command line and the letters that it prints, and that the search for a layout and the drawing
   end without a panic. The proofs are about the calls that return.

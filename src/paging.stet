@@ -24,7 +24,8 @@ pub type Paging {
     section.first + section.count <= plan.max_puzzles and section.end_page - 1 <= most_pages
   }
 
-// A run of puzzles, a page each, and then their keys. `first` is the index of the first puzzle.
+// A run of puzzles, a page each, and then their keys. `first` is the index of the first puzzle, and
+// `end_page` is the page after the last of the keys.
 data Section { first: Int, count: plan.Count, first_page: Int, first_key_page: Int, end_page: Int }
 
 // Each section starts where the one before it ends, and has just the pages that it needs.
