@@ -59,50 +59,58 @@ For a volume, `plan` reads the plan, `selection` chooses the puzzles, and `pagin
 each page. `volume` joins those, `sheet` lays out each page, and `page_files` saves them.
 
 ## How sure it is
+A hose *passes* a post each time it goes above or below it. Its *windings* are the passes that are left
+once those that undo each other are cancelled. The proofs say that a result is right, and not that
+there will be one: it's only tested that the program finishes without a panic.
+
 **Proved,** for any posts and any hose. The longer arguments are in src/proofs.
-- Every pass of a post is recorded, in order and on its true side. Cancelling removes every winding
+- Every pass of a post is recorded, in order and on its true side. Cancelling removes every pass
   that is undone, however deeply nested, and nothing else.
-- Cutting off a corner of the hose changes the cancelled windings if a post is inside that corner,
+- Cutting off a corner of the hose changes the windings if a post is inside that corner,
   and doesn't if every post is outside it. That two hoses with the same windings can always be slid
   onto each other is a standard result, which isn't proved here.
-- The answer is exactly the bends, in order from the tap. A thin hose that runs straight from one of
-  its posts to the next leaves each post that it passes on the side where the windings have it, or
-  exactly in line. At each post in the answer, it turns toward that post or doubles back around it.
+- The answer is exactly the bends, in order from the tap. Picture a thin hose that runs straight from
+  each post in the answer to the next. It has no post on the wrong side, so no bend is missing. It
+  turns around each post in the answer, so none is extra.
 - The tight hose has the same ends as the slack one.
-- Every crossing that is found is real, and none is missed, unless it's exactly on one of the hose's
-  points. Each loop is closed, and is all of the hose between two segments that cross.
+- Each place where the slack hose is said to cross itself is real. None is missed, unless it falls
+  exactly where two of the hose's 1 mm steps meet. Each loop is the hose from a crossing back to it.
 - Drawing a puzzle's page never calls the solver.
 
-**Proved,** for any plan that makes a volume, on any paper and wherever the keys are.
-- Each chapter has its count of puzzles, which are of its level and numbers and meet its wishes. None
-  comes twice, is the worked example, or has the answer of one of the five before it.
+**Proved,** for any plan that makes a volume, on any paper and wherever the keys are. This covers which
+puzzles are chosen and which pages they're given. Reading the plan and the options, and then drawing,
+saving and listing those pages, is only tested.
+- Each chapter has as many puzzles as it asks for, at its level, and they meet its wishes. None comes
+  twice, is the worked example, or has the answer of one of the five before it.
 - Each is the very puzzle that the other commands make from its level and number.
 - Each puzzle is given exactly one page, and its key exactly one, and the two never face each other.
-  The page numbers worked out for puzzles, keys and the contents are those pages. Printing the right
-  puzzle and numbers on each page is only tested.
+  The page numbers worked out for puzzles, keys and the contents are those pages.
 - Keys go in order, and at the back they start on the first even page after the puzzles. The total is
   a multiple of four, and at most 648.
-- With `--keys chapter`, a chapter's keys start on the page after its last puzzle, or one later just
-  when that puzzle would face its key. The next chapter starts on the page after them, so no page of
-  keys mixes chapters.
-- No file is changed until every puzzle is chosen, and no puzzle is listed until the save succeeds.
+- With `--keys chapter`, a chapter's keys start on the page after its last puzzle. A blank page
+  comes first only if that puzzle would face its key. The next chapter starts on the page after the
+  keys, so no page of keys mixes chapters.
+- No file is changed until every puzzle is chosen, and no puzzle is listed until the save reports
+  success. A save that fails or is stopped can still leave old and new pages mixed.
 
 **Checked on every puzzle.** It's proved that no puzzle skips these checks, and that passing them
 means what is said here. A layout that fails the first stops the program, and one that fails another
 is thrown away.
 - The tight hose, as drawn, has the same windings as the slack one, so it has jumped over no post.
-- It would turn by at least 25° around each post in the answer, even a thin one. Each straight run
-  clears all the posts by 4 mm, but for those at its ends.
+- It turns by at least 25° at each post in the answer, measured between the posts' centers. Each
+  straight run clears every post by 4 mm, except those at its ends.
 - The numbers of posts, bends and loops are as in the table above. No post is in the answer twice,
-  at most one loop is empty, and the level has as many teasing posts as NOTES.md asks.
+  and at most one loop is empty.
+- Some posts are passed on both sides by the slack hose, and yet aren't in the answer: at least one
+  if it's easy, two if medium and three if hard.
 - A hard puzzle has a loop with posts in it, and none of them is in the answer. At any level, the
   shortest such loop that was found is the one chosen for the key.
 
 **Only tested**
 - That the tight hose's curves hug their posts and clear the others, and that its runs join them
   smoothly.
-- That each innermost crossing gives a loop, which is closed at the very spot where the hose crosses.
-  The counts of loops, and the choice of the shortest, rely on this.
+- That every loop is found, that none crosses itself on the way round, and that each closes at the
+  very spot where the hose crosses. The counts of loops, and the choice of the shortest, rely on this.
 - That the slack hose is smooth, keeps off the posts and crosses itself cleanly.
 - That the pages show what was solved: the letters, the answer, the numbers, the arrows, the shaded
   loop and its note. The later strand is on top at each crossing, and nothing covers a mark.
@@ -110,13 +118,15 @@ is thrown away.
   simulated rubber band. The solver is also compared with a rubber band on 3,000 scribbles.
 - That a number keeps its puzzle. test/same_puzzles.py pins the posts, hose and answer of 564 of
   them, though only 12 are hard. A new release of Stet could change them, so run it after one.
-- That a plan is read rightly, that a chapter takes the first puzzles that it may and only runs out
-  when it must, and that only a longer volume's pages are removed.
+- That a plan is read rightly, and that a chapter takes the first puzzles that it may and only runs
+  out when it must.
+- That every page is saved, that a failed save is reported, and that only files named like a longer
+  volume's pages are removed.
 - That a volume's pages show the right puzzles, keys and references, and keep to the rules for margins,
   fonts and lettering. test/volumes.py reads back seven volumes, two of them with 500 puzzles. It
   estimates the widths of letters, since the fonts are the printer's. A title of rare signs that are
   more than twice as wide as they're high could run into the margin.
 - That a volume with its keys at the back is, byte for byte, what it was before `--keys`. One plan is
   pinned on each paper.
-- The command line and the letters that it prints, and that the search for a layout and the drawing
-  end without a panic. The proofs are about the calls that return.
+- That the options, such as `--paper` and `--keys`, are obeyed, and that the printed answers and the
+  volume's list say what was worked out.
