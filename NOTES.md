@@ -23,6 +23,9 @@
     is right, wherever the keys are.
 11. A volume's puzzle is the very one that its level and number have always given.
 12. Without `--keys`, or with `back`, every page and printed line is as it was before that option.
+13. However a run ends, a volume's folder never holds pages of two volumes, and has a page-001.svg only
+    when the volume there is whole.
+14. `volume` never changes a file with a name that isn't a page's, or whatever a link points to.
 
 ## Other rules
 - The hose slides freely over itself. A later strand is always drawn on top, so it can't knot.
@@ -66,8 +69,11 @@
 - Nothing comes within 10 mm of an edge, no font is under 2 mm, and no lettering overlaps. The title
   stays on one line, so a long one is set smaller.
 - A page shows a puzzle's number in the volume. The number that made it is only in the printed list.
-- A longer volume's pages are known by name alone: a plain file from page-001.svg to page-648.svg,
-  which is as far as a volume can go with either `--keys`. So a file of your own with such a name is
-  replaced or removed too.
-- The list is printed once every page is saved and the old ones are removed. A failed save exits with
-  1 and prints no list, but may leave pages of both volumes in the folder until the next good run.
+
+### A volume's folder
+- Pages are known by name alone: a plain file from page-001.svg to page-648.svg, which is as far as a
+  volume can go with either `--keys`. So a file of your own with such a name is removed too.
+- Every old page is removed before a new one is saved, so a page doesn't keep the old one's permissions.
+- A killed run may leave a hidden file such as .page-057.svg.5e8db904708434ff.saving~. That's the
+  program's own, and the next save removes it.
+- The list is printed once every page is saved. A failed save exits with 1 and prints no list.

@@ -24,8 +24,12 @@ average, and a few take ten or more.
 
 ## A whole volume
 `volume` reads a plan, and saves print-ready pages as pages/page-001.svg onward: the contents, a
-worked example, a page for each puzzle, and the keys at half size. It removes any pages that a longer
-volume left there, and prints a line for each puzzle. Square paper is 210 × 210 mm.
+worked example, a page for each puzzle, and the keys at half size. It then prints a line for each
+puzzle. Square paper is 210 × 210 mm.
+
+Saving starts by removing the old volume, and saves page-001.svg last. So however a run ends, the folder
+never holds pages of two volumes, and the volume is whole if it has a page-001.svg. After a run that
+failed or was stopped, just run it again.
 
 The keys are all at the back, unless `--keys chapter` puts each chapter's right after it. They then
 start on the very next page, with one exception: if the chapter's last puzzle would face its own key,
@@ -91,7 +95,7 @@ saving and listing those pages, is only tested.
   comes first only if that puzzle would face its key. The next chapter starts on the page after the
   keys, so no page of keys mixes chapters.
 - No file is changed until every puzzle is chosen, and no puzzle is listed until the save reports
-  success. A save that fails or is stopped can still leave old and new pages mixed.
+  success.
 
 **Checked on every puzzle.** It's proved that no puzzle skips these checks, and that passing them
 means what is said here. A layout that fails the first stops the program, and one that fails another
@@ -120,8 +124,11 @@ is thrown away.
   them, though only 12 are hard. A new release of Stet could change them, so run it after one.
 - That a plan is read rightly, and that a chapter takes the first puzzles that it may and only runs
   out when it must.
-- That every page is saved, that a failed save is reported, and that only files named like a longer
-  volume's pages are removed.
+- That every page is saved, that a failed save is reported, and that files with other names are left
+  alone.
+- That the folder never mixes two volumes, has a page-001.svg only when it's whole, and is mended by
+  the next run. A save on a simulated disk is failed at each call, and loses power at each change.
+  test/folders.py also kills the real program as it saves.
 - That a volume's pages show the right puzzles, keys and references, and keep to the rules for margins,
   fonts and lettering. test/volumes.py reads back seven volumes, two of them with 500 puzzles. It
   estimates the widths of letters, since the fonts are the printer's. A title of rare signs that are

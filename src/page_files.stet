@@ -1,22 +1,45 @@
 // Keeps a volume's pages in a folder.
+import file_trees
 import io
 import ./paging
 import ./volume { Volume }
 
-pub fn save(made: Volume, folder: Path) {
-  io.make_folders(folder)
-  for page in 1..=made.page_count() { io.save("{folder}/{file_name(page)}", made.page(page)) }
+// The first page is removed before any other and saved after them all, so it marks a whole volume.
+// Each stage is on the disk before the next begins, since a power cut could reorder them.
+pub fn save(made: Volume, path: Path) {
+  folder = io.Folder.open_or_create(path)
+  old_files = own_files(folder)
 
-  for entry in io.list(folder) {
-    if entry.stat.kind is :file and is_left_over(entry.name, made.page_count()) {
-      io.remove("{folder}/{entry.name}")
+  folder.remove(file_name(1))
+  for name in old_files { folder.remove(name, durable: false) }
+  folder.sync()
+
+  for page in 2..=made.page_count() { folder.save(file_name(page), made.page(page)) }
+  folder.save(file_name(1), made.page(1))
+}
+
+// The files that earlier runs have left. All the others are the user's.
+fn own_files(folder: io.Folder) -> List<Text> {
+  var names = List<Text>()
+  for entry in folder.list() {
+    if entry.stat.kind is :file and (is_page(entry.name) or is_unfinished_page(entry.name)) {
+      names.push(entry.name)
     }
   }
+
+  names
 }
 
 fn file_name(page: Int) -> Text { "page-{page.zero_pad(3)}.svg" }
 
-// Whether only a longer volume than this one has a page of that name.
-fn is_left_over(name: Str, page_count: Int) -> Bool {
-  any page in page_count + 1..=paging.most_pages { name == file_name(page) }
+fn is_page(name: Str) -> Bool {
+  page = name.trim_prefix("page-").trim_suffix(".svg").parse_digits(10) else return false
+  1 <= page <= paging.most_pages and name == file_name(page)
+}
+
+// A page is first written to a hidden file, such as .page-057.svg.5e8db904708434ff.saving~, which
+// stays if the run is killed.
+fn is_unfinished_page(name: Str) -> Bool {
+  ["", stem, extension, _, _] = name.split('.').list() else return false
+  is_page("{stem}.{extension}") and file_trees.is_unfinished(name)
 }

@@ -66,8 +66,8 @@ fn is_safe(volumes: [Pages]) -> Bool {
 }
 
 // A save makes fewer calls to the disk than this, and fewer changes.
-const most_calls = 300
-const most_changes = 80
+const most_calls = 180
+const most_changes = 60
 
 test "whichever call to the disk fails, the folder is safe throughout, and the next save mends it" {
   made = volume_of("easy 1")

@@ -1,0 +1,70 @@
+#!/usr/bin/env python3
+"""Checks what the built program leaves in a volume's folder, on a real disk and with real signals."""
+import os
+import pathlib
+import resource
+import signal
+import subprocess
+import time
+
+OUT = pathlib.Path("out")
+
+
+def start(plan, folder="out", **options):
+    plan_file = pathlib.Path(f"{plan}.txt")
+    plan_file.write_text(plan)
+    return subprocess.Popen([os.environ["PROGRAM"], "volume", plan_file, folder], text=True,
+                            stdout=subprocess.PIPE, stderr=subprocess.PIPE, **options)
+
+
+def finish(run):
+    listing, errors = run.communicate()
+    return run.returncode, listing, errors
+
+
+def files(folder=OUT, pattern="*"):
+    return {path.name: path.read_bytes() for path in pathlib.Path(folder).glob(pattern)}
+
+
+def make(plan, folder="out"):
+    exit_code, listing, errors = finish(start(plan, folder))
+    assert (exit_code, errors) == (0, "")
+    return listing, files(folder)
+
+
+def wait_until_saving(run):
+    """Only the long volume has this page."""
+    while run.poll() is None and not (OUT / "page-020.svg").exists():
+        time.sleep(0.001)
+
+
+def check_is_part_of_the_long_volume():
+    left = files(pattern="page-*")
+    assert left.items() <= long_pages.items(), "two volumes are mixed"
+    assert "page-001.svg" not in left or left == long_pages, "a part of a volume has its first page"
+
+
+def check_a_failed_save():
+    make(SHORT)
+    limit = lambda: resource.setrlimit(resource.RLIMIT_FSIZE, (50_000, 50_000))
+    assert finish(start(LONG, preexec_fn=limit))[:2] == (1, "")
+    check_is_part_of_the_long_volume()
+    assert make(SHORT) == (short_listing, short_pages)
+
+
+def check_a_stopped_save(stop):
+    run = start(LONG)
+    wait_until_saving(run)
+    run.send_signal(stop)
+    finish(run)
+    check_is_part_of_the_long_volume()
+    assert make(SHORT) == (short_listing, short_pages)
+
+
+LONG, SHORT = "easy 100", "easy 5 from 2000"
+long_listing, long_pages = make(LONG, "long")
+short_listing, short_pages = make(SHORT, "short")
+
+check_a_failed_save()
+for stop in [signal.SIGINT, *[signal.SIGKILL] * 3]:
+    check_a_stopped_save(stop)
