@@ -61,6 +61,17 @@ def check_a_stopped_save(stop):
     assert make(SHORT) == (short_listing, short_pages)
 
 
+def check_a_later_run_waits_its_turn():
+    first = start(LONG)
+    wait_until_saving(first)
+    first.send_signal(signal.SIGSTOP)
+    later = start(SHORT)
+    time.sleep(2)  # It would finish in this time, if it didn't wait.
+    first.send_signal(signal.SIGCONT)
+    assert [finish(first)[:2], finish(later)[:2]] == [(0, long_listing), (0, short_listing)]
+    assert files() == short_pages, "the folder doesn't hold just the later volume"
+
+
 LONG, SHORT = "easy 100", "easy 5 from 2000"
 long_listing, long_pages = make(LONG, "long")
 short_listing, short_pages = make(SHORT, "short")
@@ -68,3 +79,4 @@ short_listing, short_pages = make(SHORT, "short")
 check_a_failed_save()
 for stop in [signal.SIGINT, *[signal.SIGKILL] * 3]:
     check_a_stopped_save(stop)
+check_a_later_run_waits_its_turn()
