@@ -398,3 +398,14 @@ test "a volume that can't be saved is reported, and prints no puzzles" with scen
     expect result.exit_code == 1 and result.stdout == "" and result.stderr.starts_with("hose: ")
   })
 }
+
+// The second runs while the first is paused, before each of its file operations in turn.
+test "two runs into one folder end as if one had followed the other" with scenarios {
+  set_time_limit(120s)
+  with_tool(() => {
+    scenarios.write_file("short.txt", "easy 1")
+    scenarios.write_file("long.txt", "easy 5 from 2")
+    if each(true, false) { scenarios.write_file("out/page-020.svg", "old") }
+    scenarios.check_concurrent("volume short.txt out", "volume long.txt out")
+  })
+}

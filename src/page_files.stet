@@ -7,6 +7,17 @@ import ./volume { Volume }
 // The first page is removed before any other and saved after them all, so it marks a whole volume.
 // Each stage is on the disk before the next begins, since a power cut could reorder them.
 pub fn save(made: Volume, path: Path) {
+  claim before io.Folder.remove(_) { io.Folder.lock returned _ }
+  claim before io.Folder.save(_) { io.Folder.lock returned _ }
+  claim never uses files except [
+    files.read,
+    io.Folder.open_or_create,
+    io.Folder.lock,
+    io.Folder.remove,
+    io.Folder.sync,
+    io.Folder.save,
+  ]
+
   folder = io.Folder.open_or_create(path)
   old_files = own_files(folder)
 
