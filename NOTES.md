@@ -76,4 +76,6 @@
 - Every old page is removed before a new one is saved, so a page doesn't keep the old one's permissions.
 - A killed run may leave a hidden file such as .page-057.svg.5e8db904708434ff.saving~. That's the
   program's own, and the next save removes it.
+- Runs only take turns to save, and make their puzzles side by side. One waits for as long as it takes,
+  and says so on standard error after 10 s. Several that wait may go in any order.
 - The list is printed once every page is saved. A failed save exits with 1 and prints no list.

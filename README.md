@@ -29,7 +29,8 @@ puzzle. Square paper is 210 × 210 mm.
 
 Saving starts by removing the old volume, and saves page-001.svg last. So however a run ends, the folder
 never holds pages of two volumes, and the volume is whole if it has a page-001.svg. After a run that
-failed or was stopped, just run it again.
+failed or was stopped, just run it again. Runs on one machine take turns to save into a folder, which
+ends up with the volume that was saved last.
 
 The keys are all at the back, unless `--keys chapter` puts each chapter's right after it. They then
 start on the very next page, with one exception: if the chapter's last puzzle would face its own key,
@@ -95,7 +96,7 @@ saving and listing those pages, is only tested.
   comes first only if that puzzle would face its key. The next chapter starts on the page after the
   keys, so no page of keys mixes chapters.
 - No file is changed until every puzzle is chosen, and no puzzle is listed until the save reports
-  success.
+  success. No page is saved or removed before the folder has been locked.
 
 **Checked on every puzzle.** It's proved that no puzzle skips these checks, and that passing them
 means what is said here. A layout that fails the first stops the program, and one that fails another
@@ -129,6 +130,7 @@ is thrown away.
 - That the folder never mixes two volumes, has a page-001.svg only when it's whole, and is mended by
   the next run. A save on a simulated disk is failed at each call, and loses power at each change.
   test/folders.py also kills the real program as it saves.
+- That the lock lasts for the whole save, so that two runs end as if one had followed the other.
 - That a volume's pages show the right puzzles, keys and references, and keep to the rules for margins,
   fonts and lettering. test/volumes.py reads back seven volumes, two of them with 500 puzzles. It
   estimates the widths of letters, since the fonts are the printer's. A title of rare signs that are

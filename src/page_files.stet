@@ -19,6 +19,7 @@ pub fn save(made: Volume, path: Path) {
   ]
 
   folder = io.Folder.open_or_create(path)
+  _turn = folder.lock()  // It's held until this returns, or the run dies.
   old_files = own_files(folder)
 
   folder.remove(file_name(1))
