@@ -1,3 +1,4 @@
+import file_details
 import system { FakeDisk }
 import ./plan
 
@@ -108,4 +109,10 @@ test "whenever the power is cut, the folder is safe, and the next save leaves on
 
   save(made, "out")
   expect in_folder() == volumes[1] and is_safe(volumes)
+}
+
+test "an old page that's a link is refused, and named" {
+  _ = fill_folder()
+  file_details.make_symlink("notes.txt", "out/page-020.svg")
+  expect save(volume_of("easy 1"), "out") fails io.Error { path: "out/page-020.svg", .. }
 }
