@@ -116,3 +116,40 @@ test "an old page that's a link is refused, and named" {
   file_details.make_symlink("notes.txt", "out/page-020.svg")
   expect save(volume_of("easy 1"), "out") fails io.Error { path: "out/page-020.svg", .. }
 }
+
+type Oddity = link_to_file | link_to_folder | broken_link | empty_folder | full_folder | pipe
+
+fn put_in_folder(name: Str, oddity: Oddity) {
+  path: Path = "out/{name}"
+  io.remove(path)
+  match oddity {
+    :link_to_file => file_details.make_symlink("notes.txt", path)
+    :link_to_folder => file_details.make_symlink("..", path)
+    :broken_link => file_details.make_symlink("nowhere", path)
+    :empty_folder => io.make_folders(path)
+    :full_folder => Fs.files["out/{name}/note.txt"] = concat(["mine"])
+    :pipe => file_details.make_pipe(path, 0o600)
+  }
+}
+
+test "the lowest page that isn't a plain file is named, and nothing is changed" {
+  _ = fill_folder()
+  page = each("001", "004", "008", "009", "020", "648")
+  put_in_folder("page-648.svg", :broken_link)
+  put_in_folder("page-{page}.svg", each(Oddity.all))
+  (entries, files) = (io.list("out"), copy Fs.files)
+
+  expect save(volume_of("easy 1"), "out") fails io.Error { path: "out/page-{page}.svg", .. }
+  expect io.list("out") == entries and Fs.files == files
+}
+
+test "whatever has another name is left alone" {
+  name =
+    each("page-000.svg", "page-650.svg", "page-20.svg", ".page-002.svg.5e8db904708434ff.saving~")
+  _ = fill_folder()
+  put_in_folder(name, each(Oddity.all))
+  before = io.stat_no_follow("out/{name}")
+
+  save(volume_of("easy 1"), "out")
+  expect io.stat_no_follow("out/{name}") == before and io.read_text("out/notes.txt") == "mine"
+}
