@@ -32,6 +32,9 @@ never holds pages of two volumes, and the volume is whole if it has a page-001.s
 failed or was stopped, just run it again. Runs on one machine take turns to save into a folder, which
 ends up with the volume that was saved last.
 
+Plain files named page-001.svg to page-648.svg count as pages, and other names are left alone. If one of
+those names is a link, a folder or anything else, `volume` names the lowest and exits with 1.
+
 The keys are all at the back, unless `--keys chapter` puts each chapter's right after it. They then
 start on the very next page, with one exception: if the chapter's last puzzle would face its own key,
 a blank page comes first. That only happens to a chapter with a single page of keys.
@@ -125,8 +128,8 @@ is thrown away.
   them, though only 12 are hard. A new release of Stet could change them, so run it after one.
 - That a plan is read rightly, and that a chapter takes the first puzzles that it may and only runs
   out when it must.
-- That every page is saved, that a failed save is reported, and that files with other names are left
-  alone.
+- That every page is saved, that a failed save is reported, that a page which isn't a plain file is
+  refused, and that other names are left alone.
 - That the folder never mixes two volumes, has a page-001.svg only when it's whole, and is mended by
   the next run. A save on a simulated disk is failed at each call, and loses power at each change.
   test/folders.py also kills the real program as it saves.

@@ -88,6 +88,7 @@ fn main() -> u8 {
     return match e {
       plan.BadPlan(reason) => io.report(2, "hose: {reason}")
       selection.RanOut(reason) => io.report(1, "hose: {reason}")
+      page_files.NotPlainFile(reason) => io.report(1, "hose: {reason}")
       io.Error(reason) => io.report(1, "hose: {reason}")
     }
   }

@@ -371,7 +371,7 @@ test "a plan that can't be read exits with 1, and an unknown paper with 2" with 
 test "a volume removes a longer one's pages, and touches no other file" with scenarios {
   others = [
     "notes.txt", "page-000.svg", "page-9.svg", "page-0009.svg", "page-649.svg", "page-009.svg.bak",
-    "old-page-009.svg", "page-+09.svg", "page-020.svg/in-a-folder",
+    "old-page-009.svg", "page-+09.svg", "page-20.svg/in-a-folder",
   ]
 
   with_tool(() => {
@@ -407,5 +407,13 @@ test "two runs into one folder end as if one had followed the other" with scenar
     scenarios.write_file("long.txt", "easy 5 from 2")
     if each(true, false) { scenarios.write_file("out/page-020.svg", "old") }
     scenarios.check_concurrent("volume short.txt out", "volume long.txt out")
+  })
+}
+
+test "a folder in the place of a longer volume's page is refused, and named" with scenarios {
+  with_tool(() => {
+    scenarios.write_file("out/page-020.svg/note.txt", "mine\n")
+    stderr = "hose: \"out/page-020.svg\": it has a page's name, but isn't a plain file\n"
+    expect run_volume("easy 1\n") == CommandResult { exit_code: 1, stderr }
   })
 }

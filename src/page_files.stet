@@ -4,6 +4,12 @@ import io
 import ./paging
 import ./volume { Volume }
 
+pub data NotPlainFile { path: Text }
+
+NotPlainFile is Shown {
+  fn text(self) -> LogLine { "{@path}: it has a page's name, but isn't a plain file" }
+}
+
 // The first page is removed before any other and saved after them all, so it marks a whole volume.
 // Each stage is on the disk before the next begins, since a power cut could reorder them.
 pub fn save(made: Volume, path: Path) {
@@ -30,12 +36,15 @@ pub fn save(made: Volume, path: Path) {
   folder.save(file_name(1), made.page(1))
 }
 
-// The files that earlier runs have left. All the others are the user's.
+// The files that earlier runs have left. It fails at the lowest page that isn't a plain file, which
+// can't be left to be printed, and isn't ours to remove.
 fn own_files(folder: io.Folder) -> List<Text> {
   var names = List<Text>()
   for entry in folder.list() {
-    if entry.stat.kind is :file and (is_page(entry.name) or is_unfinished_page(entry.name)) {
-      names.push(entry.name)
+    if entry.stat.kind is :file {
+      if is_page(entry.name) or is_unfinished_page(entry.name) { names.push(entry.name) }
+    } else if is_page(entry.name) {
+      fail NotPlainFile { path: folder.name_of(entry.name) }
     }
   }
 

@@ -114,7 +114,7 @@ test "whenever the power is cut, the folder is safe, and the next save leaves on
 test "an old page that's a link is refused, and named" {
   _ = fill_folder()
   file_details.make_symlink("notes.txt", "out/page-020.svg")
-  expect save(volume_of("easy 1"), "out") fails io.Error { path: "out/page-020.svg", .. }
+  expect save(volume_of("easy 1"), "out") fails NotPlainFile { path: "out/page-020.svg" }
 }
 
 type Oddity = link_to_file | link_to_folder | broken_link | empty_folder | full_folder | pipe
@@ -139,7 +139,7 @@ test "the lowest page that isn't a plain file is named, and nothing is changed" 
   put_in_folder("page-{page}.svg", each(Oddity.all))
   (entries, files) = (io.list("out"), copy Fs.files)
 
-  expect save(volume_of("easy 1"), "out") fails io.Error { path: "out/page-{page}.svg", .. }
+  expect save(volume_of("easy 1"), "out") fails NotPlainFile { path: "out/page-{page}.svg" }
   expect io.list("out") == entries and Fs.files == files
 }
 
