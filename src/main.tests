@@ -417,3 +417,35 @@ test "a folder in the place of a longer volume's page is refused, and named" wit
     expect run_volume("easy 1\n") == CommandResult { exit_code: 1, stderr }
   })
 }
+
+// `hard 100` takes minutes, so a test that made it would run out of time.
+test "a run that can't succeed is refused at once" with scenarios {
+  no_files: List<Text> = []
+  (plan_text, folder, files, exit_code, named) = each(
+    (
+      "medium 2 decoy to 48\neasy 2 from 3 to 4\neasy 3 from 7 to 8\nhard 2 to 1\n",
+      "notes.txt",
+      ["notes.txt"],
+      1,
+      "line 3",
+    ),
+    ("hard 100\neasy 10 from 100 to 105\n", "out", no_files, 1, "line 2"),
+    ("easy 10 from 100 to 105\neasy 2 bends 4\n", "out", no_files, 2, "line 2"),
+    ("hard 100\n", "notes.txt/pages", ["notes.txt"], 1, "notes.txt"),
+    (
+      "hard 100\n",
+      "out",
+      ["out/page-004.svg", "out/page-009.svg/note.txt", "out/page-648.svg/note.txt"],
+      1,
+      "page-009.svg",
+    ),
+  )
+
+  with_tool(() => {
+    for file in files { scenarios.write_file(file, "mine\n") }
+    scenarios.write_file("plan.txt", plan_text)
+    result = run_command("volume plan.txt {folder}")
+    expect result.exit_code == exit_code and result.stdout == "" and result.stderr.contains(named)
+    for file in files { expect read_file(file) == "mine\n" }
+  })
+}
