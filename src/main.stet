@@ -60,6 +60,12 @@ fn save_book(folder: Path, level: Level, book: Book) {
 
 // The folder isn't touched until every puzzle is chosen.
 fn save_volume(plan_file: Path, folder: Path, printing: Printing) {
+  claim before puzzle.make(_, _) {
+    any plan.parse(_) returned planned {
+      every chapter in planned.chapters { chapter.count <= chapter.to - chapter.from + 1 }
+    }
+  }
+
   claim before page_files.save(_, _) { selection.choose returned _ }
   claim before Console.print(_) { page_files.save returned _ }
   claim never uses files except [files.read, page_files.save]

@@ -449,3 +449,36 @@ test "a run that can't succeed is refused at once" with scenarios {
     for file in files { expect read_file(file) == "mine\n" }
   })
 }
+
+test "of any mix of faults, the first in order is named, and the disk isn't changed"
+    with scenarios {
+  bad_line = each("", "easy 1 bends 4")
+  (chapters, short_line) = each(
+    ("easy 2 from 7 to 8\neasy 1 to 1", ""),
+    ("easy 3 from 7 to 8\neasy 2 to 1", "line 2"),
+    ("easy 2 from 7 to 8\neasy 2 from {Int.max_value()}", "line 3"),
+  )
+
+  (folder, bad_path) = each(
+    ("new/out", ""),
+    ("plan.txt", "plan.txt"),
+    ("plan.txt/new/out", "plan.txt/new/out"),
+    ("odd", "odd/page-648.svg"),
+  )
+
+  (exit_code, named) = if bad_line != "" {
+    (2, "line 4")
+  } else {
+    (1, if short_line != "" { short_line } else { bad_path })
+  }
+
+  if named == "" { return }  // This run has no fault.
+  with_tool(() => {
+    scenarios.write_file("odd/page-648.svg/note.txt", "mine")
+    scenarios.write_file("plan.txt", "hard 400\n{chapters}\n{bad_line}")
+    changes = scenarios.main_host().edit_disk(disk => disk.changes_tried)
+    result = run_command("volume plan.txt {folder}")
+    expect result.exit_code == exit_code and result.stdout == "" and result.stderr.contains(named)
+    expect scenarios.main_host().edit_disk(disk => disk.changes_tried) == changes
+  })
+}
