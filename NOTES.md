@@ -73,6 +73,8 @@
 ### A volume's folder
 - Pages are known by name alone: a plain file from page-001.svg to page-648.svg, which is as far as a
   volume can go with either `--keys`. So a file of your own with such a name is removed too.
+- The folder may itself be a link to a folder. It's checked at the start, and again on the run's turn to
+  save. One that can't be listed is refused at the start too.
 - Every old page is removed before a new one is saved, so a page doesn't keep the old one's permissions.
 - A killed run may leave a hidden file such as .page-057.svg.5e8db904708434ff.saving~. That's the
   program's own, and the next save removes it.

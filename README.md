@@ -57,6 +57,14 @@ A plan has up to 12 chapters and 500 puzzles. No puzzle comes twice, and no answ
 five before it. Every number that's tried has to be made, so a rare wish is slow at the hard level:
 the first hard puzzle with seven bends may be hundreds of numbers on. NOTES.md has the other rules.
 
+These are refused at once, in this order, before any puzzle is made or the folder is made or changed:
+1. A bad plan, with exit code 2.
+2. A chapter whose count is more than the numbers from its `from` to its `to`, with 1.
+3. A folder that is a plain file or lies below one, or has a page that isn't a plain file, with 1.
+
+Other failures may show only when they're reached, which can take minutes. A chapter may run out because
+too few of its numbers will do, or the folder may turn out to be full or read-only.
+
 ## How it works
 `hose` lays a smooth random hose, and `scatter` puts posts around it. `passes` records each time the
 hose goes above or below a post, and cancels the passes that undo each other. `pull` finds the posts
@@ -98,6 +106,8 @@ saving and listing those pages, is only tested.
 - With `--keys chapter`, a chapter's keys start on the page after its last puzzle. A blank page
   comes first only if that puzzle would face its key. The next chapter starts on the page after the
   keys, so no page of keys mixes chapters.
+- No puzzle is made until every chapter is known to have as many numbers as its count, and the folder
+  has passed its check. What that check refuses, and which fault is named, is only tested.
 - No file is changed until every puzzle is chosen, and no puzzle is listed until the save reports
   success. No page is saved or removed before the folder has been locked.
 

@@ -58,7 +58,7 @@ fn save_book(folder: Path, level: Level, book: Book) {
   }
 }
 
-// The folder isn't touched until every puzzle is chosen.
+// What can be refused at once is, and the folder isn't changed until every puzzle is chosen.
 fn save_volume(plan_file: Path, folder: Path, printing: Printing) {
   claim before puzzle.make(_, _) {
     any plan.parse(_) returned planned {
@@ -66,11 +66,16 @@ fn save_volume(plan_file: Path, folder: Path, printing: Printing) {
     }
   }
 
+  claim before puzzle.make(_, _) { page_files.check returned _ }
   claim before page_files.save(_, _) { selection.choose returned _ }
   claim before Console.print(_) { page_files.save returned _ }
   claim never uses files except [files.read, page_files.save]
 
-  made = Volume(plan.parse(io.read_text(plan_file)), printing.paper, printing.keys)
+  planned = plan.parse(io.read_text(plan_file))
+  selection.check_ranges(planned)
+  page_files.check(folder)
+
+  made = Volume(planned, printing.paper, printing.keys)
   page_files.save(made, folder)
   for line in made.listing() { Console.print(line) }
 }
@@ -93,6 +98,7 @@ fn main() -> u8 {
   run(options) catch e {
     return match e {
       plan.BadPlan(reason) => io.report(2, "hose: {reason}")
+      selection.TooFewNumbers(reason) => io.report(1, "hose: {reason}")
       selection.RanOut(reason) => io.report(1, "hose: {reason}")
       page_files.NotPlainFile(reason) => io.report(1, "hose: {reason}")
       io.Error(reason) => io.report(1, "hose: {reason}")

@@ -10,6 +10,12 @@ NotPlainFile is Shown {
   fn text(self) -> LogLine { "{@path}: it has a page's name, but isn't a plain file" }
 }
 
+// Fails if it's already plain that `save` would. It changes nothing, and doesn't wait for its turn.
+pub fn check(path: Path) {
+  folder = io.Folder.open_to_read(path) catch io.Error { reason: :missing, .. } { return }
+  _ = own_files(folder)
+}
+
 // The first page is removed before any other and saved after them all, so it marks a whole volume.
 // Each stage is on the disk before the next begins, since a power cut could reorder them.
 pub fn save(made: Volume, path: Path) {

@@ -17,6 +17,14 @@ RanOut is Shown {
   }
 }
 
+pub data TooFewNumbers { line: Int, numbers: Int, wanted: Int }
+
+TooFewNumbers is Shown {
+  fn text(self) -> LogLine {
+    "line {@line}: the chapter wants {@wanted} puzzles, but its range of numbers only has {@numbers}"
+  }
+}
+
 pub fn example() -> Puzzle { puzzle.make(example_level, example_number) }
 
 // The ticket's numbers are repeated on purpose, so that a slip in a constant can't change them.
@@ -49,6 +57,18 @@ spec fn belongs(made: Puzzle, chapter: Chapter) -> Bool {
     and chapter.from <= made.number <= chapter.to
     and (chapter.bends is none or chapter.bends == made.tight.bends.size)
     and if chapter.needs_decoy { made.decoy is not none }
+}
+
+// Fails at the first chapter that no choice of puzzles could fill.
+pub fn check_ranges(wanted: Plan) {
+  claim fails == any chapter in wanted.chapters { chapter.count > chapter.to - chapter.from + 1 }
+
+  for chapter in wanted.chapters {
+    numbers = chapter.to - chapter.from + 1
+    if chapter.count > numbers {
+      fail TooFewNumbers { line: chapter.line, numbers, wanted: chapter.count }
+    }
+  }
 }
 
 // Lists the puzzles in the volume's order.
