@@ -32,3 +32,26 @@ test "a chapter can reach the largest number, and stops there" {
   expect numbers("easy 1 from {largest}") == [largest]
   expect numbers("easy 2 from {largest}") fails RanOut { found: 1, .. }
 }
+
+// Chapters draw on the same few easy puzzles, of which 34 and 40 have three bends.
+type Nearby = Int where 34 <= it <= 40
+type Few = Int where 1 <= it <= 2
+data Wish { from: Nearby, count: Few, needs_three_bends: Bool }
+
+fn plan_of(wishes: [Wish]) -> Plan {
+  lines = wishes.map(wish => {
+    "easy {wish.count} from {wish.from} to 41 {if wish.needs_three_bends { "bends 3" } else { "" }}"
+  })
+
+  plan.parse(lines.join("\n"))
+}
+
+fn choose_without_waste(wanted: Plan) -> List<Puzzle> {
+  tested claim before puzzle.make(level, number) { puzzle.make(level, number) never called }
+
+  choose(wanted)
+}
+
+test "however chapters overlap, no puzzle is made twice" (a: Wish, b: Wish, c: Wish) {
+  _ = choose_without_waste(plan_of([a, b, c])) catch RanOut(_) { [] }
+}
