@@ -55,7 +55,8 @@ Each chapter has a level, a count, and any of these wishes:
 
 A plan has up to 12 chapters and 500 puzzles. No puzzle comes twice, and no answer repeats one of the
 five before it. Every number that's tried has to be made, so a rare wish is slow at the hard level:
-the first hard puzzle with seven bends may be hundreds of numbers on. NOTES.md has the other rules.
+the first hard puzzle with seven bends may be hundreds of numbers on. Chapters share that work, so a plan
+takes about as long however it's split. NOTES.md has the other rules.
 
 These are refused at once, in this order, before any puzzle is made or the folder is made or changed:
 1. A bad plan, with exit code 2.
@@ -71,8 +72,9 @@ hose goes above or below a post, and cancels the passes that undo each other. `p
 that catch what's left, and `tight` wraps the hose around them. `puzzle` keeps trying until a layout
 is fair and suits the level, and `picture` draws it.
 
-For a volume, `plan` reads the plan, `selection` chooses the puzzles, and `paging` says what goes on
-each page. `volume` joins those, `sheet` lays out each page, and `page_files` saves them.
+For a volume, `plan` reads the plan, `selection` chooses the puzzles, and `spares` remembers those that
+it passes over. `paging` says what goes on each page. `volume` joins those, `sheet` lays out each page,
+and `page_files` saves them.
 
 ## How sure it is
 A hose *passes* a post each time it goes above or below it. Its *windings* are the passes that are left
@@ -138,6 +140,8 @@ is thrown away.
   them, though only 12 are hard. A new release of Stet could change them, so run it after one.
 - That a plan is read rightly, and that a chapter takes the first puzzles that it may and only runs
   out when it must.
+- That a puzzle is made just once, however many chapters try it. Only 2,000 spares of a level are kept
+  whole, to save memory, so one beyond those is made once more if it's taken.
 - That every page is saved, that a failed save is reported, that a page which isn't a plain file is
   refused, and that other names are left alone.
 - That the folder never mixes two volumes, has a page-001.svg only when it's whole, and is mended by

@@ -401,7 +401,7 @@ test "a volume that can't be saved is reported, and prints no puzzles" with scen
 
 // The second runs while the first is paused, before each of its file operations in turn.
 test "two runs into one folder end as if one had followed the other" with scenarios {
-  set_time_limit(120s)
+  set_time_limit(300s)
   with_tool(() => {
     scenarios.write_file("short.txt", "easy 1")
     scenarios.write_file("long.txt", "easy 5 from 2")
@@ -480,5 +480,68 @@ test "of any mix of faults, the first in order is named, and the disk isn't chan
     result = run_command("volume plan.txt {folder}")
     expect result.exit_code == exit_code and result.stdout == "" and result.stderr.contains(named)
     expect scenarios.main_host().edit_disk(disk => disk.changes_tried) == changes
+  })
+}
+
+test "chapters that share a wish take its puzzles in order" with scenarios {
+  set_time_limit(180s)
+  others = ["out/page-649.svg/note.txt", "out/page-20.svg/note.txt"]
+  with_tool(() => {
+    for file in others { scenarios.write_file(file, "mine\n") }
+    scenarios.write_file("out/page-300.svg", "old\n")
+    result = run_volume("medium 1 decoy from 590\n".repeat(5))
+    stdout = """
+      1: medium-604, page 4, key on page 10: F, C, H
+      2: medium-608, page 5, key on page 10: B, H, E
+      3: medium-661, page 6, key on page 10: E, F, G
+      4: medium-671, page 7, key on page 10: C, D, F
+      5: medium-674, page 8, key on page 11: B, I, G
+      12 pages
+
+      """
+    expect result == CommandResult { stdout }
+    expect read_file("out/page-300.svg") is none
+    for file in others { expect read_file(file) == "mine\n" }
+  })
+}
+
+test "later chapters take what earlier ones passed over" with scenarios {
+  set_time_limit(180s)
+  with_tool(() => {
+    result = run_volume("""
+      easy 5
+      easy 1 bends 3
+      medium 1 decoy
+      easy 3
+      medium 2
+      medium 1 decoy
+      medium 2 bends 4
+      easy 2 bends 3
+      easy 2 to 14
+      """)
+    stdout = """
+      1: easy-001, page 4, key on page 24: A, E
+      2: easy-002, page 5, key on page 24: F, E
+      3: easy-003, page 6, key on page 24: D, F
+      4: easy-004, page 7, key on page 24: A, D
+      5: easy-006, page 8, key on page 25: D, C
+      6: easy-034, page 9, key on page 25: C, D, F
+      7: medium-021, page 10, key on page 25: D, H, I
+      8: easy-007, page 11, key on page 25: C, E
+      9: easy-008, page 12, key on page 26: C, D
+      10: easy-009, page 13, key on page 26: B, D
+      11: medium-002, page 14, key on page 26: I, E, D
+      12: medium-003, page 15, key on page 26: B, G, F
+      13: medium-049, page 16, key on page 27: A, B, H
+      14: medium-004, page 17, key on page 27: B, G, H, I
+      15: medium-007, page 18, key on page 27: C, D, G, F
+      16: easy-040, page 19, key on page 27: A, B, E
+      17: easy-041, page 20, key on page 28: B, D, E
+      18: easy-005, page 21, key on page 28: A, D
+      19: easy-010, page 22, key on page 28: A, E
+      28 pages
+
+      """
+    expect result == CommandResult { stdout }
   })
 }

@@ -1,6 +1,7 @@
 // Chooses the puzzles of a volume, as its plan asks.
 import ./plan { Chapter, Plan }
 import ./puzzle { Level, Number, Puzzle }
+import ./spares { Spares, Traits, traits_of }
 
 // The worked example. Its key is at the front of every volume, so it's never a numbered puzzle.
 const example_level: Level = :easy
@@ -78,17 +79,17 @@ pub fn choose(wanted: Plan) -> List<Puzzle> {
     every made in result { identical(made, puzzle.make(made.level, made.number)) }
   }
 
-  var taken = List<Puzzle>()
+  var taken = List<Puzzle>(), passed_over = Spares()
   for c, chapter in wanted.chapters {
     invariant has_no_repeats(taken) and follows(taken, wanted.chapters[..c])
 
-    fill(edit taken, chapter)
+    fill(edit taken, edit passed_over, chapter)
   }
 
   taken
 }
 
-fn fill(edit taken: List<Puzzle>, chapter: Chapter) {
+fn fill(edit taken: List<Puzzle>, edit passed_over: Spares, chapter: Chapter) {
   proved require has_no_repeats(taken)
   claim has_no_repeats(taken)
   claim taken.size >= (old taken).size and identical(taken[..(old taken).size], old taken)
@@ -106,11 +107,18 @@ fn fill(edit taken: List<Puzzle>, chapter: Chapter) {
       belongs(made, chapter) and identical(made, puzzle.make(made.level, made.number))
     }
 
-    // This comes first, since a hard puzzle takes seconds to make.
+    // These come first, since a hard puzzle takes seconds to make.
     if is_used(chapter.level, number, taken) { continue }
+    if passed_over.traits_at(chapter.level, number) is some(known)
+        and not can_take(known, chapter, taken) {
+      continue
+    }
 
-    made = puzzle.make(chapter.level, number)
-    if not meets_wishes(made, chapter) or repeats_an_answer(made, taken) { continue }
+    made = passed_over.get_or_make(chapter.level, number)
+    if not can_take(traits_of(made), chapter, taken) {
+      passed_over.add(made)
+      continue
+    }
 
     taken.push(made)
     found += 1
@@ -125,11 +133,15 @@ fn is_used(level: Level, number: Number, taken: [Puzzle]) -> Bool {
     or taken.any(earlier => earlier.level == level and earlier.number == number)
 }
 
-fn meets_wishes(made: Puzzle, chapter: Chapter) -> Bool {
-  if chapter.bends is some(bends) and made.tight.answer().size != bends { return false }
-  made.decoy is not none or not chapter.needs_decoy
+fn can_take(traits: Traits, chapter: Chapter, taken: [Puzzle]) -> Bool {
+  meets_wishes(traits, chapter) and not repeats_an_answer(traits, taken)
 }
 
-fn repeats_an_answer(made: Puzzle, taken: [Puzzle]) -> Bool {
-  taken.last_items(answer_gap).any(earlier => earlier.tight.answer() == made.tight.answer())
+fn meets_wishes(traits: Traits, chapter: Chapter) -> Bool {
+  if chapter.bends is some(bends) and traits.answer.size != bends { return false }
+  traits.has_decoy or not chapter.needs_decoy
+}
+
+fn repeats_an_answer(traits: Traits, taken: [Puzzle]) -> Bool {
+  taken.last_items(answer_gap).any(earlier => earlier.tight.answer() == traits.answer)
 }

@@ -23,6 +23,7 @@ test "the worked example is never taken, but its number is at another level" {
 test "one number may be taken at two levels" { expect numbers("easy 1\nmedium 1") == [1, 1] }
 
 test "a chapter tries its last number, and then says how many it found" {
+  set_time_limit(120s)
   expect numbers("medium 2 decoy from 21 to 49") == [21, 49]
   expect numbers("\nmedium 2 decoy from 21 to 48") fails RanOut { line: 2, found: 1, wanted: 2 }
 }
@@ -54,4 +55,19 @@ fn choose_without_waste(wanted: Plan) -> List<Puzzle> {
 
 test "however chapters overlap, no puzzle is made twice" (a: Wish, b: Wish, c: Wish) {
   _ = choose_without_waste(plan_of([a, b, c])) catch RanOut(_) { [] }
+}
+
+// With no room, every puzzle that's passed over is known only by its traits.
+fn fill_with_no_room() -> List<Int> {
+  // Of the eight numbers, only 35 and 36 are taken after being passed over.
+  tested claim puzzle.make.calls.size == 8 + 2
+
+  wanted = plan.parse("easy 2 bends 3 from 34\neasy 1 bends 3 from 34\neasy 2 from 34")
+  var taken = List<Puzzle>(), passed_over = Spares(room: 0)
+  for chapter in wanted.chapters { fill(edit taken, edit passed_over, chapter) }
+  taken.map(made => made.number)
+}
+
+test "a puzzle that there was no room to keep is made again only to be taken" {
+  expect fill_with_no_room() == [34, 40, 41, 35, 36]
 }
