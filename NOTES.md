@@ -1,10 +1,7 @@
 # Notes
 
 ## Open questions
-- **May a short chapter cost one blank page?** With `--keys chapter`, the ticket starts a chapter's
-  keys straight after its last puzzle, odd page or even. But if that puzzle is on an even page and the
-  chapter's keys all fit on one page, as in `easy 3`, the puzzle would face its own key. Rule 9 forbids
-  that, so we keep the rule, and put one blank page before those keys. No other chapter gets one.
+None.
 
 ## Rules that must always hold
 1. The tight hose has the same two ends as the slack one.
@@ -61,9 +58,10 @@
   Blank pages at the end bring the total to a multiple of four.
 - With `--keys back`, the keys start on the first even page after the last puzzle, and the contents
   end with an "Answers" line.
-- With `--keys chapter`, a chapter's keys start straight after its last puzzle, or a page later where
-  rule 9 needs it. The next chapter starts straight after them, so no page of keys mixes chapters. A
-  chapter's line in the contents reads "page 4, answers on page 9", and there's no "Answers" line.
+- With `--keys chapter`, a chapter's keys start straight after its last puzzle, or after a blank page
+  where rule 9 needs it, as in `easy 3`. The next chapter starts straight after them, so no page of keys
+  mixes chapters. A chapter's line in the contents reads "page 4, answers on page 9", and there's no
+  "Answers" line.
 - `--keys` doesn't change which puzzles are chosen, or their numbers in the volume.
 - Keys are half size, and go across the page and then down. Their lettering shrinks by less.
 - Nothing comes within 10 mm of an edge, no font is under 2 mm, and no lettering overlaps. The title
