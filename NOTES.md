@@ -22,7 +22,7 @@ None.
 12. Without `--keys`, or with `back`, every page and printed line is as it was before that option.
 13. However a run ends, a volume's folder never holds pages of two volumes, and has a page-001.svg only
     when the volume there is whole.
-14. `volume` never changes a file with a name that isn't a page's, or whatever a link points to.
+14. `volume` never changes a file of yours with another name than a page's, or what a link points to.
 
 ## Other rules
 - The hose slides freely over itself. A later strand is always drawn on top, so it can't knot.

@@ -58,7 +58,7 @@ fn save_book(folder: Path, level: Level, book: Book) {
   }
 }
 
-// What can be refused at once is, and the folder isn't changed until every puzzle is chosen.
+// Making puzzles can take minutes, so the quick checks come first. The folder is changed last.
 fn save_volume(plan_file: Path, folder: Path, printing: Printing) {
   claim before puzzle.make(_, _) {
     any plan.parse(_) returned planned {
