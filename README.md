@@ -32,8 +32,9 @@ never holds pages of two volumes, and the volume is whole if it has a page-001.s
 failed or was stopped, just run it again. Runs on one machine take turns to save into a folder, which
 ends up with the volume that was saved last.
 
-Plain files named page-001.svg to page-648.svg count as pages, and other names are left alone. If one of
-those names is a link, a folder or anything else, `volume` names the lowest and exits with 1.
+Plain files named page-001.svg to page-648.svg count as pages, and other names are left alone. So a
+file of your own with a page's name is removed too. If one of those names is a link, a folder or
+anything else, `volume` names the lowest and exits with 1.
 
 The keys are all at the back, unless `--keys chapter` puts each chapter's right after it. They then
 start on the very next page, with one exception: if the chapter's last puzzle would face its own key,
@@ -65,6 +66,12 @@ These are refused at once, in this order, before any puzzle is made or the folde
 
 Other failures may show only when they're reached, which can take minutes. A chapter may run out because
 too few of its numbers will do, or the folder may turn out to be full or read-only.
+
+## Limits
+- The default 1,000 numbers can be too few for a rare wish, and `to` gives more. `easy 10 decoy` finds
+  only 4 puzzles, and `medium 20 decoy` finds 17.
+- The title stays on one line, so a long one is set smaller. A long title in a script such as Hebrew,
+  Arabic, Hindi or Thai is set very small.
 
 ## How it works
 `hose` lays a smooth random hose, and `scatter` puts posts around it. `passes` records each time the
@@ -152,7 +159,7 @@ is thrown away.
   fonts and lettering. test/volumes.py reads back seven volumes, two of them with 500 puzzles. It
   estimates the widths of letters, since the fonts are the printer's. A title of rare signs that are
   more than twice as wide as they're high could run into the margin.
-- That a volume with its keys at the back is, byte for byte, what it was before `--keys`. One plan is
-  pinned on each paper.
+- That a volume's bytes don't change. test/volumes.py pins the pages and the list of one plan on each
+  paper, with its keys at the back.
 - That the options, such as `--paper` and `--keys`, are obeyed, and that the printed answers and the
   volume's list say what was worked out.
