@@ -28,6 +28,19 @@ test "a volume removes a longer one's pages, and touches no other file" with sce
   })
 }
 
+test "a volume that can't be saved is reported, and prints no puzzles" with scenarios {
+  with_tool(() => {
+    scenarios.write_file("out/page-001.svg", "old")
+    scenarios.main_host().edit_disk(disk => { disk.max_file_size = 1000 })
+    result = run_volume("easy 1")
+    expect result.exit_code == 1 and result.stdout == ""
+    expect result.stderr.starts_with("hose: ") and result.stderr.contains("out/page-002.svg")
+
+    // Only a run that has begun to save removes this.
+    expect read_file("out/page-001.svg") is none
+  })
+}
+
 // The second runs while the first is paused, before each of its file operations in turn.
 test "two runs into one folder end as if one had followed the other" with scenarios {
   set_time_limit(300s)

@@ -61,7 +61,7 @@ test "a folder in the place of a longer volume's page is refused, and named" wit
   })
 }
 
-test "a volume that can't be saved is reported, and prints no puzzles" with scenarios {
+test "a file in the folder's place is refused, and so is a folder in a page's" with scenarios {
   with_tool(() => {
     scenarios.write_file(each("out", "out/page-008.svg/file"), "in the way")
     result = run_volume("easy 1")
