@@ -1,11 +1,9 @@
 import file_details
 import system { FakeDisk }
-import ./plan
+import ./volume { volume_of }
 
 // Each test in this file gets a new one.
 with Fs, Disk, FileInfo, FileControl = FakeDisk.new()
-
-fn volume_of(plan_text: Str) -> Volume { Volume(plan.parse(plan_text), :square, :back) }
 
 test "a save that fails at the keys leaves no old keys, and no first page" {
   save(volume_of("easy 4"), "out")
@@ -109,12 +107,6 @@ test "whenever the power is cut, the folder is safe, and the next save leaves on
 
   save(made, "out")
   expect in_folder() == volumes[1] and is_safe(volumes)
-}
-
-test "an old page that's a link is refused, and named" {
-  _ = fill_folder()
-  file_details.make_symlink("notes.txt", "out/page-020.svg")
-  expect save(volume_of("easy 1"), "out") fails NotPlainFile { path: "out/page-020.svg" }
 }
 
 type Oddity = link_to_file | link_to_folder | broken_link | empty_folder | full_folder | pipe

@@ -1,6 +1,6 @@
 import ./picture
 
-fn volume_of(plan_text: Str, paper: Paper = :square, key_place: KeyPlace = :back) -> Volume {
+pub fn volume_of(plan_text: Str, paper: Paper = :square, key_place: KeyPlace = :back) -> Volume {
   Volume(plan.parse(plan_text), paper, key_place)
 }
 

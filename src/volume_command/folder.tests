@@ -1,8 +1,7 @@
 // What saving leaves in the folder. src/page_files.tests has failing disks and power cuts.
 import server/scenarios { read_file }
 import ../main { with_tool }
-import ../plan
-import ../volume { Volume }
+import ../volume { volume_of }
 import ./helpers { run_volume }
 
 test "a volume removes a longer one's pages, and touches no other file" with scenarios {
@@ -18,7 +17,7 @@ test "a volume removes a longer one's pages, and touches no other file" with sce
     scenarios.write_file("out/page-648.svg", "the longest volume's last page")
 
     expect run_volume("easy 1").exit_code == 0
-    made = Volume(plan.parse("easy 1"), :square, :back)
+    made = volume_of("easy 1")
     for page in 1..=8 { expect read_file("out/page-00{page}.svg") == made.page(page) }
     for page in ["009", "010", "011", "012", "628", "648"] {
       expect read_file("out/page-{page}.svg") is none
