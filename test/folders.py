@@ -4,22 +4,11 @@ import os
 import pathlib
 import resource
 import signal
-import subprocess
 import time
 
+from plans import finish, make_volume, run_volume, start
+
 OUT = pathlib.Path("out")
-
-
-def start(plan, folder="out", **options):
-    plan_file = pathlib.Path(f"{plan}.txt")
-    plan_file.write_text(plan)
-    return subprocess.Popen([os.environ["PROGRAM"], "volume", plan_file, folder], text=True,
-                            stdout=subprocess.PIPE, stderr=subprocess.PIPE, **options)
-
-
-def finish(run):
-    listing, errors = run.communicate()
-    return run.returncode, listing, errors
 
 
 def files(folder=OUT, pattern="*"):
@@ -27,9 +16,7 @@ def files(folder=OUT, pattern="*"):
 
 
 def make(plan, folder="out"):
-    exit_code, listing, errors = finish(start(plan, folder))
-    assert (exit_code, errors) == (0, "")
-    return listing, files(folder)
+    return make_volume(plan, folder), files(folder)
 
 
 def wait_until_saving(run):
@@ -47,7 +34,7 @@ def check_is_part_of_the_long_volume():
 def check_a_failed_save():
     make(SHORT)
     limit = lambda: resource.setrlimit(resource.RLIMIT_FSIZE, (50_000, 50_000))
-    assert finish(start(LONG, preexec_fn=limit))[:2] == (1, "")
+    assert run_volume(LONG, preexec_fn=limit)[:2] == (1, "")
     check_is_part_of_the_long_volume()
     assert make(SHORT) == (short_listing, short_pages)
 
@@ -72,6 +59,20 @@ def check_a_later_run_waits_its_turn():
     assert files() == short_pages, "the folder doesn't hold just the later volume"
 
 
+def check_only_pages_are_touched():
+    assert run_volume("easy 1 bends 7", "new/out").exit_code == 2
+    assert run_volume(f"easy 2 from {2**63 - 1}", "new/out").exit_code == 1
+    assert not os.path.exists("new"), "a plan that failed made the folder"
+
+    make_volume("easy 1", "new/out")
+    mine = pathlib.Path("new/out/mine.txt")
+    mine.write_text("mine")
+    os.remove("new/out/page-004.svg")
+    os.symlink("mine.txt", "new/out/page-004.svg")
+    assert run_volume("easy 1", "new/out").exit_code == 1
+    assert mine.read_text() == "mine", "a page was saved through a link"
+
+
 LONG, SHORT = "easy 100", "easy 5 from 2000"
 long_listing, long_pages = make(LONG, "long")
 short_listing, short_pages = make(SHORT, "short")
@@ -80,3 +81,4 @@ check_a_failed_save()
 for stop in [signal.SIGINT, *[signal.SIGKILL] * 3]:
     check_a_stopped_save(stop)
 check_a_later_run_waits_its_turn()
+check_only_pages_are_touched()
