@@ -3,12 +3,24 @@ import server/scenarios { CommandResult, read_file, run_command }
 
 pub fn with_tool(scene: fn()) { scenarios.run(main, autostart: false, scene) }
 
+fn saved_files() -> List<Text> {
+  scenarios.main_host().edit_disk(disk => disk.files.keys()).sorted()
+}
+
 test "answer prints the letters of the puzzle that was asked for" with scenarios {
   with_tool(() => {
     medium = puzzle.make(:medium, 3).answer_text()
     easy = puzzle.make(:easy, 3).answer_text()
     expect run_command("answer 3") == CommandResult { stdout: "{medium}\n" }
     expect run_command("answer 3 --level easy") == CommandResult { stdout: "{easy}\n" }
+  })
+}
+
+test "answer is of a medium puzzle, unless a level is given" with scenarios {
+  set_time_limit(180s)
+  with_tool(() => {
+    expect run_command("answer 7") == CommandResult { stdout: "C, D, G, F\n" }
+    expect run_command("answer 5 --level hard") == CommandResult { stdout: "H, F, G, L\n" }
   })
 }
 
@@ -28,10 +40,26 @@ test "a picture is printed, or saved by --out" with scenarios {
   })
 }
 
+test "a key replaces a file of the same name" with scenarios {
+  with_tool(() => {
+    scenarios.write_file("key.svg", "an old key\n")
+    expect run_command("key 7 -l easy -o key.svg") == CommandResult {}
+    expect read_file("key.svg") == run_command("key 7 -l easy").stdout
+  })
+}
+
 test "a picture that can't be saved is reported" with scenarios {
   with_tool(() => {
-    result = run_command("puzzle 2 -l easy -o nowhere/two.svg")
+    result = run_command("puzzle {each("2 -l easy -o nowhere/two.svg", "7 -o nowhere/puzzle.svg")}")
     expect result.exit_code == 1 and result.stderr.contains("no such file or folder")
+    expect result.stderr.contains("nowhere") and result.stdout == "" and saved_files() == []
+  })
+}
+
+test "key draws the answer, and puzzle doesn't" with scenarios {
+  with_tool(() => {
+    expect run_command("key 1").stdout.contains(">Answer: C, D, F<")
+    expect run_command("puzzle 1").stdout.contains(">Answer:<")
   })
 }
 
@@ -47,18 +75,50 @@ test "a book has the same pages and answers as the single commands give" with sc
   })
 }
 
-test "a book can't be empty, or run past the largest number" with scenarios {
+test "a book saves a puzzle and a key for each line that it prints" with scenarios {
+  (folder, options, stdout) = each(
+    (
+      "pages",
+      "-l easy",
+      """
+        easy-001: A, E
+        easy-002: F, E
+        easy-003: D, F
+        easy-004: A, D
+        easy-005: A, D
+        easy-006: D, C
+        easy-007: C, E
+        easy-008: C, D
+        easy-009: B, D
+        easy-010: A, E
+
+        """,
+    ),
+    (
+      "new/pages",
+      "--level easy --first 999 --count 3",
+      "easy-999: C, E\neasy-1000: B, D\neasy-1001: B, C\n",
+    ),
+  )
+
   with_tool(() => {
-    expect run_command("book out -n 0").exit_code == 2
-    expect run_command("book out --first {Int.max_value()} -n 2").exit_code == 2
-    expect run_command("book out --first {Int.max_value()} -n 1 -l easy").exit_code == 0
+    expect run_command("book {folder} {options}") == CommandResult { stdout }
+    var pages = List<Text>()
+    for line in stdout.lines() {
+      for kind in ["puzzle", "key"] { pages.push("{folder}/{line.cut(':').0}-{kind}.svg") }
+    }
+
+    expect saved_files() == pages.sorted()
   })
 }
 
-test "key draws the answer, and puzzle doesn't" with scenarios {
+test "a book can't be empty, or run past the largest number" with scenarios {
   with_tool(() => {
-    expect run_command("key 1").stdout.contains(">Answer: C, D, F<")
-    expect run_command("puzzle 1").stdout.contains(">Answer:<")
+    expect run_command("book out -n 0").exit_code == 2
+    too_far = run_command("book pages --first {Int.max_value()} -n 2")
+    expect too_far.exit_code == 2 and too_far.stdout == "" and too_far.stderr.contains("large")
+    expect saved_files() == []
+    expect run_command("book out --first {Int.max_value()} -n 1 -l easy").exit_code == 0
   })
 }
 

@@ -30,6 +30,22 @@ test "a volume runs through all three levels" with scenarios {
   })
 }
 
+test "a volume ignores --level, and can take the largest numbers" with scenarios {
+  with_tool(() => {
+    result = run_volume(
+      "  # The last two numbers\n  easy 2 from 9223372036854775806\ntitle Last Lawns #2\n",
+      "--level hard",
+    )
+    stdout = """
+      1: easy-9223372036854775806, page 4, key on page 6: A, C
+      2: easy-9223372036854775807, page 5, key on page 6: B, D
+      8 pages
+
+      """
+    expect result == CommandResult { stdout }
+  })
+}
+
 test "a volume on letter paper leaves out the worked example, and finds decoys" with scenarios {
   with_tool(() => {
     result = run_volume(
