@@ -41,24 +41,13 @@ fn barely_turns(layout: Layout, bends: [Bend], i: Size) -> Bool {
   inward <= 0 or i128(inward) * least_turn_run < i128(onward) * least_turn_rise
 }
 
-fn barely_misses(layout: Layout, bends: [Bend], run: Size) -> Bool {
-  claim result == not misses_plainly(layout, bends, run)
+fn barely_misses(layout: Layout, bends: [Bend], i: Size) -> Bool {
+  claim result == not misses_plainly(layout, bends, i)
 
-  (from, leaving) = if bends.get(run - 1) is some(bend) {
-    (bend.arc[bend.arc.size - 1], bend.visit.post)
-  } else {
-    (layout.tap(), -1)
-  }
-
-  (to, reaching) = if bends.get(run) is some(bend) {
-    (bend.arc[0], bend.visit.post)
-  } else {
-    (layout.nozzle(), -1)
-  }
-
+  run = run_at(layout.tap(), bends, layout.nozzle(), i)
   for post, at in layout.posts {
-    if post == leaving or post == reaching { continue }
-    if not at.is_clear_of(from, to, touching_distance + least_gap) { return true }
+    if run.leaving == post or run.reaching == post { continue }
+    if not at.is_clear_of(run.from, run.to, touching_distance + least_gap) { return true }
   }
 
   false

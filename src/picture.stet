@@ -7,6 +7,7 @@ import ./loops
 import ./plane { Point, direction, mm }
 import ./pull
 import ./puzzle { Level, Number, Puzzle }
+import ./tight { Run, Tight }
 
 // The page's margins around the lawn.
 const side = 5 * mm
@@ -99,7 +100,7 @@ fn solved_lawn(solved: Puzzle, scale: Scale, id_suffix: Str) -> Html {
     {lawn()}
     {decoy_marks(solved, scale, id_suffix)}
     {slack_hose(shown.hose, id_suffix, edge: "#a3c2a2", fill: "#d5e9cd")}
-    {tight_hose(solved.tight.path, id_suffix)}
+    {tight_hose(solved.tight, id_suffix)}
     {fittings(shown, scale)}
     {posts}
     {badges}
@@ -169,16 +170,10 @@ fn slack_hose(hose: [Point], id_suffix: Str, edge: Str, fill: Str) -> Html {
     """
 }
 
-type Run { from: Point, to: Point }
-
-fn Run.length(self) -> F64 { @from.distance_to(@to) }
-fn Run.heading(self) -> Vec2<F64> { (@to.vector() - @from.vector()) / @length() }
-
 // Each straight run is drawn again over what came before, so that its crossings can be followed,
 // and has an arrow that points away from the tap.
-fn tight_hose(path: [Point], id_suffix: Str = "") -> Html {
-  pieces = List.filled_by(path.size - 1, i => Run { from: path[i], to: path[i + 1] })
-  runs = pieces.filter(piece => piece.length() >= F64(mm))  // The others are parts of arcs.
+fn tight_hose(pulled: Tight, id_suffix: Str = "") -> Html {
+  runs = pulled.runs()
   var marks = List<Html>()
   for i, run in runs {
     inset = run.heading() * F64(edge_width)
@@ -190,8 +185,8 @@ fn tight_hose(path: [Point], id_suffix: Str = "") -> Html {
 
   """
     <g fill="none" stroke-linejoin="round">
-    <polyline id="tight{id_suffix}" points="{coordinates(path)}" stroke="{dark_red}" stroke-width="{hose_width}"/>
-    <polyline points="{coordinates(path)}" stroke="{red}" stroke-width="{hose_width - 2 * edge_width}"/>
+    <polyline id="tight{id_suffix}" points="{coordinates(pulled.path)}" stroke="{dark_red}" stroke-width="{hose_width}"/>
+    <polyline points="{coordinates(pulled.path)}" stroke="{red}" stroke-width="{hose_width - 2 * edge_width}"/>
     {marks}
     </g>
     """

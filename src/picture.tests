@@ -1,5 +1,4 @@
 import ./helpers { roomy_scribble }
-import ./tight
 
 test "the puzzle shows every point of the slack hose, and all its posts alike" {
   made = puzzle.make(:medium, 1)
@@ -92,7 +91,7 @@ test "every run of any tight hose has an arrow that can be seen" {
     answer = pulled.answer()
     if Set.of(answer).size < answer.size { continue }  // No puzzle comes back to a post.
 
-    expect visible_arrow_count(tight_hose(pulled.path).xml()) == answer.size + 1
+    expect visible_arrow_count(tight_hose(pulled).xml()) == answer.size + 1
     drawn_count += 1
   }
 

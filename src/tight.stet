@@ -2,6 +2,7 @@
 part grazing
 
 import math { pi }
+import vectors { Vec2 }
 import ./layout { Layout, touching_distance }
 import ./passes
 import ./plane { Point, direction, mm, rightness, twice_area }
@@ -18,6 +19,30 @@ pub type Tight { pub readonly bends: List<Bend>, pub readonly path: List<Point> 
 
 // The posts where the hose bends, in order from the tap.
 pub fn Tight.answer(self) -> List<Size> { @bends.map(bend => bend.visit.post) }
+
+// A straight piece of the tight hose. It has no post to leave if it starts at the tap, and none to
+// reach if it ends at the nozzle.
+pub data Run { from: Point, to: Point, leaving: Size?, reaching: Size? }
+
+pub fn Run.length(self) -> F64 { @from.distance_to(@to) }
+pub fn Run.heading(self) -> Vec2<F64> { (@to.vector() - @from.vector()) / @length() }
+
+// In order from the tap.
+pub fn Tight.runs(self) -> List<Run> {
+  (tap, nozzle) = (@path[0], @path[@path.size - 1])
+  List.filled_by(@bends.size + 1, i => run_at(tap, @bends, nozzle, i))
+}
+
+// Run i leads up to bend i, and the last run leads to the nozzle.
+fn run_at(tap: Point, bends: [Bend], nozzle: Point, i: Size) -> Run {
+  (before, after) = (bends.get(i - 1), bends.get(i))
+  Run {
+    from: if before is some(bend) { bend.arc[bend.arc.size - 1] } else { tap },
+    to: if after is some(bend) { bend.arc[0] } else { nozzle },
+    leaving: before?.visit.post,
+    reaching: after?.visit.post,
+  }
+}
 
 // The rules for a tight hose. They're written apart from the code that keeps them, with the limits
 // that NOTES.md gives.

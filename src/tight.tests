@@ -56,3 +56,18 @@ test "the drawn hose has no kinks, and touches just the posts in the answer, in 
 
   expect solved_count > 300
 }
+
+test "the runs join the tap, the bends and the nozzle, and are the path's only long pieces" {
+  for seed in 0..1_000 {
+    tight = tighten(roomy_scribble(seed)) else continue
+    runs = tight.runs()
+    pieces = List.filled_by(tight.path.size - 1, i => (tight.path[i], tight.path[i + 1]))
+    expect runs.map(run => (run.from, run.to))
+      == pieces.filter(((from, to)) => from.distance_to(to) >= F64(mm))
+
+    expect runs[0].leaving is none and runs[runs.size - 1].reaching is none
+    for i, post in tight.answer() {
+      expect runs[i].reaching == post and runs[i + 1].leaving == post
+    }
+  }
+}
