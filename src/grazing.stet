@@ -28,6 +28,8 @@ fn grazes(layout: Layout, bends: [Bend]) -> Bool {
   false
 }
 
+// The turn is measured between centers, as if posts were thin. Around a thick post it's never less,
+// so the answer doesn't depend on how thick a reader imagines the posts.
 fn barely_turns(layout: Layout, bends: [Bend], i: Size) -> Bool {
   claim result or turns_plainly(layout, bends, i)
 

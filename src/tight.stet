@@ -11,9 +11,8 @@ import ./pull { Visit }
 // An arc is drawn as straight pieces that each turn by about this angle.
 const arc_step = pi / 24.0
 
-// `turn` is the angle that the hose would turn through if the post were thin. Around a thick post
-// it's never less, so the answer doesn't depend on how thick a reader imagines the posts.
-pub data Bend { visit: Visit, turn: F64, arc: List<Point> } where arc.size >= 2
+// Where the hose goes around a post.
+pub data Bend { visit: Visit, arc: List<Point> } where arc.size >= 2
 
 pub type Tight { pub readonly bends: List<Bend>, pub readonly path: List<Point> }
 
@@ -61,7 +60,6 @@ pub fn tighten(layout: Layout) -> Tight? {
   claim if result is some(tight) { tight.fits(layout) }
 
   bends = wrap(layout, pull.bends(layout))
-  if bends.any(bend => bend.turn < -rounding_error) { panic("the hose bends away from a post") }
   if grazes(layout, bends) { return none }
 
   var path: List<Point> = [layout.tap()]
@@ -71,8 +69,6 @@ pub fn tighten(layout: Layout) -> Tight? {
   Tight { bends, path }
 }
 
-const rounding_error = 1e-9
-
 fn is_same_winding(layout: Layout, path: [Point]) -> Bool {
   passes.cancel(passes.record(layout.posts, path)) == layout.windings()
 }
@@ -80,6 +76,8 @@ fn is_same_winding(layout: Layout, path: [Point]) -> Bool {
 // A circle that the middle of the hose follows. The radius is negative if the circle is on the
 // hose's left, and 0 at an end.
 type Pulley { center: Point, radius: F64 }
+
+const rounding_error = 1e-9
 
 fn wrap(layout: Layout, visits: [Visit]) -> List<Bend> {
   claim result.map(bend => bend.visit) == visits
@@ -92,25 +90,31 @@ fn wrap(layout: Layout, visits: [Visit]) -> List<Bend> {
   pulleys.push(Pulley { center: layout.nozzle(), radius: 0.0 })
 
   var bends = List<Bend>()
-  var heading = slant(pulleys[0], pulleys[1])  // From one center to the next.
+  var heading = slant(pulleys[0].center, pulleys[1].center)  // From one center to the next.
   for i, visit in visits {
     (before, here, after) = (pulleys[i], pulleys[i + 1], pulleys[i + 2])
+    turn = heading_change(before.center, visit, after.center)
+    if turn < -rounding_error { panic("the hose bends away from a post") }
 
-    // Each pass after the first is another half turn.
-    sign = F64(visit.hand.sign)
-    turn = F64(visit.pass_count - 1) * pi + sign * (slant(here, after) - slant(before, here))
     arriving = heading + lean(before, here)
-    heading += sign * turn
-    bends.push(Bend { visit, turn, arc: here.arc(arriving, heading + lean(here, after)) })
+    heading += F64(visit.hand.sign) * turn
+    bends.push(Bend { visit, arc: here.arc(arriving, heading + lean(here, after)) })
   }
 
   bends
 }
 
-// The angle of the line through two centers, within a quarter turn of level.
-fn slant(a: Pulley, b: Pulley) -> F64 {
-  (F64(b.center.y - a.center.y) / F64(b.center.x - a.center.x)).atan()
+// How far the heading from center to center swings toward the post. It only places the arc, since
+// `barely_turns` measures the least turn in whole numbers.
+fn heading_change(before: Point, visit: Visit, after: Point) -> F64 {
+  swing = slant(visit.at, after) - slant(before, visit.at)
+
+  // Each pass after the first is another half turn.
+  F64(visit.pass_count - 1) * pi + F64(visit.hand.sign) * swing
 }
+
+// The angle of the line through two points, within a quarter turn of level.
+fn slant(a: Point, b: Point) -> F64 { (F64(b.y - a.y) / F64(b.x - a.x)).atan() }
 
 // The angle from the line through two centers to the hose that runs between their rims.
 fn lean(from: Pulley, to: Pulley) -> F64 {

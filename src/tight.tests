@@ -4,6 +4,15 @@ fn answer_for(posts: [(Int, Int)], hose: [(Int, Int)]) -> List<Size>? {
   tighten(layout_in_mm(posts, hose))?.answer()
 }
 
+// The angles that the arcs were placed by.
+fn heading_changes(layout: Layout, tight: Tight) -> List<F64> {
+  centers = [layout.tap()] + tight.bends.map(bend => bend.visit.at) + [layout.nozzle()]
+  List.filled_by(
+    tight.bends.size,
+    i => heading_change(centers[i], tight.bends[i].visit, centers[i + 2]),
+  )
+}
+
 const over_the_top = [(0, 0), (50, -60), (100, 0)]
 
 test "a post that bends the hose by less than 25 degrees is grazed" {
@@ -27,7 +36,7 @@ test "a post that is touched once and grazed later is grazed" {
 test "a loop that catches its post turns all the way around it" {
   layout = layout_in_mm([(50, 0)], [(0, 0), (70, -20), (70, 20), (30, 20), (30, -20), (100, 0)])
   tight = tighten(layout) else panic("nothing is grazed")
-  expect tight.bends.map(bend => bend.turn) == [2.0 * pi]
+  expect heading_changes(layout, tight) == [2.0 * pi]
 }
 
 test "the drawn hose has no kinks, and touches just the posts in the answer, in order" {
@@ -49,7 +58,7 @@ test "the drawn hose has no kinks, and touches just the posts in the answer, in 
       expect arriving.dot(leaving) > 0.97
     }
 
-    expect tight.bends.all(bend => bend.turn >= 25.0.to_radians())
+    expect heading_changes(layout, tight).all(turn => turn >= 25.0.to_radians())
     touched.dedup()
     expect touched == tight.answer()
   }
