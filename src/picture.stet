@@ -4,6 +4,7 @@ import math { tau }
 import vectors { Vec2 }
 import ./layout { Layout, hose_width, lawn_height, lawn_width, post_radius }
 import ./loops
+import ./page_style { heading, ink, sage_green }
 import ./plane { Point, direction, mm }
 import ./pull
 import ./puzzle { Level, Number, Puzzle }
@@ -18,10 +19,6 @@ const page_height = header + lawn_height + footer
 
 pub const answer_line = lawn_height + 21 * mm
 
-pub const plain_font = "Helvetica, Arial, sans-serif"
-pub const title_font = "Georgia, serif"
-
-pub const ink = "#26332a"
 const red = "#e0482f"
 const dark_red = "#7a1a0c"
 const post_top = "#fffdf5"
@@ -108,28 +105,16 @@ fn solved_lawn(solved: Puzzle, scale: Scale, id_suffix: Str) -> Html {
 }
 
 fn page(title: Str, level: Level, number: Number, body: Html) -> Text {
-  svg: Html = """
-    <svg xmlns="http://www.w3.org/2000/svg" width="{page_width / mm}mm" height="{page_height / mm}mm" viewBox="{-side} {-header} {page_width} {page_height}" font-family="{plain_font}" fill="{ink}">
-    <rect x="{-side}" y="{-header}" width="{page_width}" height="{page_height}" fill="white"/>
+  content: Html = """
     {heading(title, "No. {number} · {level.name}")}
     {body}
-    </svg>
-
     """
-  svg.xml()
-}
-
-// The line above a lawn.
-pub fn heading(title: Str, label: Str) -> Html {
-  """
-    <text y="-500" font-family="{title_font}" font-size="700" font-weight="bold">{title}</text>
-    <text x="{lawn_width}" y="-500" font-size="420" text-anchor="end">{label}</text>
-    """
+  page_style.document(page_width, page_height, content, corner: Point { x: -side, y: -header })
 }
 
 fn lawn() -> Html {
   """
-    <rect width="{lawn_width}" height="{lawn_height}" rx="400" fill="{grass}" stroke="#9db183" stroke-width="40"/>
+    <rect width="{lawn_width}" height="{lawn_height}" rx="400" fill="{grass}" stroke="{sage_green}" stroke-width="40"/>
     """
 }
 

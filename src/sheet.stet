@@ -1,8 +1,9 @@
 // Lays out the pages of a volume on its paper. Lengths are from the paper's top left corner.
 import markup
 import ./layout { Layout, lawn_width }
+import ./page_style { document, heading, sage_green, title_font }
 import ./paging { Paper }
-import ./picture { caption, heading, ink, plain_font, title_font }
+import ./picture { caption }
 import ./plane { mm }
 import ./pull
 import ./puzzle { Level, Puzzle }
@@ -10,23 +11,12 @@ import ./puzzle { Level, Puzzle }
 // Nothing may come within 10 mm of an edge. The rest is for strokes, and the tails of letters.
 const margin = 12 * mm
 
-pub fn blank(paper: Paper) -> Text { sheet(paper, "") }
-
-fn sheet(paper: Paper, body: Html) -> Text {
-  svg: Html = """
-    <svg xmlns="http://www.w3.org/2000/svg" width="{F64(paper.width) / F64(mm)}mm" height="{F64(paper.height) / F64(mm)}mm" viewBox="0 0 {paper.width} {paper.height}" font-family="{plain_font}" fill="{ink}">
-    <rect width="{paper.width}" height="{paper.height}" fill="white"/>
-    {body}
-    </svg>
-
-    """
-  svg.xml()
-}
+pub fn blank(paper: Paper) -> Text { document(paper.width, paper.height, "") }
 
 // The number is in the outer corner, and odd pages are on the right.
 fn numbered_sheet(paper: Paper, page: Int, body: Html) -> Text {
   (x, anchor) = if page % 2 == 1 { (paper.width - margin, "end") } else { (margin, "start") }
-  sheet(paper, """
+  document(paper.width, paper.height, """
     {body}
     <text id="page-number" x="{x}" y="{paper.height - margin}" font-size="350" text-anchor="{anchor}">{page}</text>
     """)
@@ -60,12 +50,12 @@ pub fn contents(paper: Paper, title: Str, entries: [Entry]) -> Text {
     """
       <text x="{left}" y="{y}" font-size="450">{entries[i].name}</text>
       <text x="{right}" y="{y}" font-size="450" text-anchor="end">{entries[i].pages()}</text>
-      <path d="M{left} {y + 250}H{right}" stroke="#9db183" stroke-width="20"/>
+      <path d="M{left} {y + 250}H{right}" stroke="{sage_green}" stroke-width="20"/>
 
       """
   })
 
-  sheet(paper, centered(paper, """
+  document(paper.width, paper.height, centered(paper, """
     <text x="{lawn_width / 2}" y="{24 * mm}" font-family="{title_font}" font-size="{title_size(title)}" font-weight="bold" text-anchor="middle">{title}</text>
     {rows}
     """))
