@@ -2,6 +2,7 @@
 import markup
 import math { tau }
 import vectors { Vec2 }
+import ./captions { Line, caption }
 import ./layout { Layout, hose_width, lawn_height, lawn_width, post_radius }
 import ./loops
 import ./page_style { heading, ink, sage_green }
@@ -13,11 +14,8 @@ import ./tight { Run, Tight }
 // The page's margins around the lawn.
 const side = 5 * mm
 const header = 16 * mm
-const footer = 26 * mm
 const page_width = lawn_width + 2 * side
-const page_height = header + lawn_height + footer
-
-pub const answer_line = lawn_height + 21 * mm
+const page_height = header + lawn_height + captions.footer
 
 const red = "#e0482f"
 const dark_red = "#7a1a0c"
@@ -27,9 +25,9 @@ const grass = "#f1f6e4"
 // The lettering on a lawn, for the size that it's printed at. A drop is how far below the middle of
 // its circle a letter stands. Halving the usual fonts would take them under 2 mm.
 table Scale | post_font: Int | post_drop: Int | order_font: Int | order_drop: Int | tap_font: Int
-    | note_font: Int | note_line: Int {
-  full | 350 | 125 | 300 | 105 | 320 | 350 | 1
-  half | 410 | 145 | 410 | 145 | 410 | 410 | 0
+    | note_font: Int {
+  full | 350 | 125 | 300 | 105 | 320 | 350
+  half | 410 | 145 | 410 | 145 | 410 | 410
 }
 
 // The puzzle's page is drawn from the layout alone, so it can't give the answer away.
@@ -54,19 +52,18 @@ pub fn puzzle_figure(shown: Layout) -> Html {
     {slack_hose(shown.hose, id_suffix: "", edge: "#1d4d2b", fill: "#62b868")}
     {fittings(shown, :full)}
     {posts}
-    {caption(0, "Both ends stay where they are, and the hose is pulled tight. It slides over itself, but never over a post.")}
-    {caption(1, "Which posts will it press against? List them in order, starting from the tap.")}
-    <text y="{answer_line}" font-size="420" font-weight="bold">Answer:</text>
-    <path d="M2000 {lawn_height + 2150}h9000" stroke="{ink}" stroke-width="20"/>
+    {caption(:first, "Both ends stay where they are, and the hose is pulled tight. It slides over itself, but never over a post.")}
+    {caption(:second, "Which posts will it press against? List them in order, starting from the tap.")}
+    {captions.blank_answer()}
     """
 }
 
 // The solved lawn, with the answer below it.
 pub fn key_figure(solved: Puzzle) -> Html {
   """
-    {solved_lawn(solved, :full, id_suffix: "")}
-    {caption(0, "The tight hose presses against the dark posts, in the order of their numbers.")}
-    <text id="answer" y="{answer_line}" font-size="420" font-weight="bold">Answer: {solved.answer_text()}</text>
+    {solved_lawn(solved, :full, note_line: :second, id_suffix: "")}
+    {caption(:first, "The tight hose presses against the dark posts, in the order of their numbers.")}
+    {captions.answer(solved.answer_text())}
     """
 }
 
@@ -74,13 +71,14 @@ pub fn key_figure(solved: Puzzle) -> Html {
 pub fn half_size_key(solved: Puzzle, id_suffix: Str) -> Html {
   """
     <g transform="scale(0.5)">
-    {solved_lawn(solved, :half, id_suffix)}
+    {solved_lawn(solved, :half, note_line: :first, id_suffix)}
     </g>
     """
 }
 
-// The key lays the tight hose over a faded copy of the slack one.
-fn solved_lawn(solved: Puzzle, scale: Scale, id_suffix: Str) -> Html {
+// The key lays the tight hose over a faded copy of the slack one. The note about a shaded loop goes
+// on `note_line`, which is the first line that the caller leaves free.
+fn solved_lawn(solved: Puzzle, scale: Scale, note_line: Line, id_suffix: Str) -> Html {
   shown = solved.layout
   answer = solved.tight.answer()
   posts = List.filled_by(shown.posts.size, post => {
@@ -95,7 +93,7 @@ fn solved_lawn(solved: Puzzle, scale: Scale, id_suffix: Str) -> Html {
   badges = List.filled_by(places.size, i => order_badge(places[i], i + 1, scale))
   """
     {lawn()}
-    {decoy_marks(solved, scale, id_suffix)}
+    {decoy_marks(solved, scale, note_line, id_suffix)}
     {slack_hose(shown.hose, id_suffix, edge: "#a3c2a2", fill: "#d5e9cd")}
     {tight_hose(solved.tight, id_suffix)}
     {fittings(shown, scale)}
@@ -115,13 +113,6 @@ fn page(title: Str, level: Level, number: Number, body: Html) -> Text {
 fn lawn() -> Html {
   """
     <rect width="{lawn_width}" height="{lawn_height}" rx="400" fill="{grass}" stroke="{sage_green}" stroke-width="40"/>
-    """
-}
-
-// A line below a lawn. The answer takes the room of lines 2 and 3.
-pub fn caption(line: Int, words: Str, font: Int = 350) -> Html {
-  """
-    <text y="{lawn_height + 750 + 550 * line}" font-size="{font}">{words}</text>
     """
 }
 
@@ -249,12 +240,12 @@ fn order_badge(at: Point, order: Int, scale: Scale) -> Html {
     """
 }
 
-fn decoy_marks(solved: Puzzle, scale: Scale, id_suffix: Str) -> Html {
+fn decoy_marks(solved: Puzzle, scale: Scale, note_line: Line, id_suffix: Str) -> Html {
   decoy = solved.decoy else return ""
   note = "The shaded loop catches nothing: the hose slips right past {puzzle.letters(solved.decoy_posts())}."
   """
     <polygon id="decoy{id_suffix}" points="{coordinates(decoy.ring)}" fill="#f9e29a"/>
-    {caption(scale.note_line, note, scale.note_font)}
+    {caption(note_line, note, scale.note_font)}
     """
 }
 

@@ -1,9 +1,10 @@
 // Lays out the pages of a volume on its paper. Lengths are from the paper's top left corner.
 import markup
+import ./captions { caption }
 import ./layout { Layout, lawn_width }
 import ./page_style { document, heading, sage_green, title_font }
 import ./paging { Paper }
-import ./picture { caption }
+import ./picture
 import ./plane { mm }
 import ./pull
 import ./puzzle { Level, Puzzle }
@@ -81,8 +82,8 @@ pub fn example(paper: Paper, page: Int, shown: Layout) -> Text {
   numbered_sheet(paper, page, centered(paper, """
     {heading("How to solve it", "Worked example")}
     {picture.puzzle_figure(shown)}
-    {caption(4, "Follow the hose from the tap, and note whether it goes above or below each post that it passes.")}
-    {caption(5, "Where it passes a post and comes straight back on the same side, that slack will pull out.")}
+    {caption(:first_explanation, "Follow the hose from the tap, and note whether it goes above or below each post that it passes.")}
+    {caption(:second_explanation, "Where it passes a post and comes straight back on the same side, that slack will pull out.")}
     """))
 }
 
@@ -90,8 +91,8 @@ pub fn example_key(paper: Paper, page: Int, solved: Puzzle) -> Text {
   numbered_sheet(paper, page, centered(paper, """
     {heading("Pulled tight", "The worked example's key")}
     {picture.key_figure(solved)}
-    {caption(4, "The hose seems to circle C, but it goes below C and comes straight back, so that loop slides off.")}
-    {caption(5, "What's left has to stay below E and above F. So the tight hose bends at E, and then at F.")}
+    {caption(:first_explanation, "The hose seems to circle C, but it goes below C and comes straight back, so that loop slides off.")}
+    {caption(:second_explanation, "What's left has to stay below E and above F. So the tight hose bends at E, and then at F.")}
     """))
 }
 
@@ -110,7 +111,7 @@ pub fn question(
   numbered_sheet(paper, page, centered(paper, """
     {heading("Puzzle {serial}", level.name)}
     {picture.puzzle_figure(shown)}
-    <text x="{lawn_width}" y="{picture.answer_line}" font-size="350" text-anchor="end">Key on page {key_page}</text>
+    {captions.key_reference(key_page)}
     """))
 }
 
