@@ -1,9 +1,9 @@
 // The command line of the puzzle maker.
 import cli
 import io
+import ./loose_page
 import ./page_files
 import ./paging { KeyPlace, Paper }
-import ./picture
 import ./plan
 import ./puzzle { Level, Number }
 import ./selection
@@ -52,8 +52,8 @@ fn save_book(folder: Path, level: Level, book: Book) {
   for i in 0..book.count {
     made = puzzle.make(level, book.first + i)
     name = made.name()
-    io.save("{folder}/{name}-puzzle.svg", picture.puzzle_page(level, made.number, made.layout))
-    io.save("{folder}/{name}-key.svg", picture.key_page(made))
+    io.save("{folder}/{name}-puzzle.svg", loose_page.puzzle_page(level, made.number, made.layout))
+    io.save("{folder}/{name}-key.svg", loose_page.key_page(made))
     Console.print("{name}: {made.answer_text()}")
   }
 }
@@ -84,9 +84,9 @@ fn run(options: Options) {
   match options.command {
     :puzzle(number, output) => {
       made = puzzle.make(options.level, number)
-      output.write(picture.puzzle_page(made.level, made.number, made.layout))
+      output.write(loose_page.puzzle_page(made.level, made.number, made.layout))
     }
-    :key(number, output) => output.write(picture.key_page(puzzle.make(options.level, number)))
+    :key(number, output) => output.write(loose_page.key_page(puzzle.make(options.level, number)))
     :answer(number) => Console.print(puzzle.make(options.level, number).answer_text())
     :book(folder, book) => save_book(folder.path(), options.level, book)
     :volume(plan_file, folder, printing) => save_volume(plan_file.path(), folder.path(), printing)

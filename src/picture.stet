@@ -1,21 +1,14 @@
-// Draws a puzzle as an SVG page, in the lawn's own units. It's meant to print well in gray too.
+// Draws a lawn, in its own units, with its hoses and posts. It's meant to print well in gray too.
 import markup
 import vectors { Vec2 }
 import ./captions { Line, caption }
 import ./layout { Layout, hose_width, lawn_height, lawn_width, post_radius }
 import ./loops
-import ./page_style { heading, ink, sage_green }
-import ./plane { Point, direction, mm }
-import ./pull
-import ./puzzle { Level, Number, Puzzle }
-import ./tight { Run, Tight }
+import ./page_style { ink, sage_green }
 import ./placement
-
-// The page's margins around the lawn.
-const side = 5 * mm
-const header = 16 * mm
-const page_width = lawn_width + 2 * side
-const page_height = header + lawn_height + captions.footer
+import ./plane { Point, mm }
+import ./puzzle { Puzzle }
+import ./tight { Tight }
 
 const red = "#e0482f"
 const dark_red = "#7a1a0c"
@@ -28,17 +21,6 @@ table Scale | post_font: Int | post_drop: Int | order_font: Int | order_drop: In
     | note_font: Int {
   full | 350 | 125 | 300 | 105 | 320 | 350
   half | 410 | 145 | 410 | 145 | 410 | 410
-}
-
-// The puzzle's page is drawn from the layout alone, so it can't give the answer away.
-pub fn puzzle_page(level: Level, number: Number, shown: Layout) -> Text {
-  claim pull.bends never called
-
-  page("Pull the Hose Tight", level, number, puzzle_figure(shown))
-}
-
-pub fn key_page(solved: Puzzle) -> Text {
-  page("Pull the Hose Tight: Key", solved.level, solved.number, key_figure(solved))
 }
 
 // The lawn, with the question and a line for the answer below it.
@@ -100,14 +82,6 @@ fn solved_lawn(solved: Puzzle, scale: Scale, note_line: Line, id_suffix: Str) ->
     {posts}
     {badges}
     """
-}
-
-fn page(title: Str, level: Level, number: Number, body: Html) -> Text {
-  content: Html = """
-    {heading(title, "No. {number} · {level.name}")}
-    {body}
-    """
-  page_style.document(page_width, page_height, content, corner: Point { x: -side, y: -header })
 }
 
 fn lawn() -> Html {

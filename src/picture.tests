@@ -1,4 +1,6 @@
 import ./helpers { roomy_scribble }
+import ./loose_page { key_page, puzzle_page }
+import ./puzzle { Level }
 
 test "the puzzle shows every point of the slack hose, and all its posts alike" {
   made = puzzle.make(:medium, 1)
