@@ -72,7 +72,7 @@ fn save_volume(plan_file: Path, folder: Path, printing: Printing) {
   claim never uses files except [files.read, page_files.save]
 
   planned = plan.parse(io.read_text(plan_file))
-  selection.check_ranges(planned)
+  plan.check_ranges(planned)
   page_files.check(folder)
 
   made = Volume(planned, printing.paper, printing.keys)
@@ -98,7 +98,7 @@ fn main() -> u8 {
   run(options) catch e {
     return match e {
       plan.BadPlan(reason) => io.report(2, "hose: {reason}")
-      selection.TooFewNumbers(reason) => io.report(1, "hose: {reason}")
+      plan.TooFewNumbers(reason) => io.report(1, "hose: {reason}")
       selection.RanOut(reason) => io.report(1, "hose: {reason}")
       page_files.NotPlainFile(reason) => io.report(1, "hose: {reason}")
       io.Error(reason) => io.report(1, "hose: {reason}")

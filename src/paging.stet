@@ -1,7 +1,6 @@
 // Decides what goes on each page of a volume. Pages count from 1, and a puzzle's index from 0.
 import ./plan { Plan }
 import ./plane { mm }
-import ./selection
 
 pub table Paper | width: Int     | height: Int    | keys_per_page: Int {
   square        | 210 * mm       | 210 * mm       | 4
@@ -66,10 +65,10 @@ pub const most_pages = 648
 
 pub fn Paging.new(planned: Plan, paper: Paper, key_place: KeyPlace) -> Paging {
   claim result.paper == paper and result.key_place == key_place
-  claim result.puzzle_count() == selection.start(planned.chapters, planned.chapters.size)
+  claim result.puzzle_count() == plan.puzzles_before(planned.chapters, planned.chapters.size)
   claim if key_place is :chapter {
     result.sections.size == planned.chapters.size and every c in 0..planned.chapters.size {
-      result.sections[c].first == selection.start(planned.chapters, c)
+      result.sections[c].first == plan.puzzles_before(planned.chapters, c)
         and result.sections[c].count == planned.chapters[c].count
     }
   }
@@ -201,7 +200,7 @@ pub proof fn keys_follow_their_chapter(planned: Plan, paper: Paper, c: Int, inde
   require 0 <= c < planned.chapters.size
 
   spec paging = Paging(planned, paper, :chapter)
-  spec first = selection.start(planned.chapters, c)
+  spec first = plan.puzzles_before(planned.chapters, c)
   spec last = first + planned.chapters[c].count - 1
 
   require first <= index <= last

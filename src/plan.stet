@@ -1,4 +1,4 @@
-// Reads the plan of a volume: its title, and what each chapter wishes for.
+// Reads and checks the plan of a volume: its title, and what each chapter wishes for.
 import ./puzzle { Level, Number }
 
 pub const max_puzzles = 500
@@ -23,6 +23,11 @@ pub data Chapter {
   bends: Int?,
   needs_decoy: Bool,
 } where from <= to
+
+// How many puzzles come before chapter c, which is also the index of its first.
+pub spec fn puzzles_before(chapters: [Chapter], c: Int) -> Int {
+  chapters[..c].sum(earlier => earlier.count)
+}
 
 pub type BadPlan = at_line(Int, Fault) | no_chapters
 
@@ -122,4 +127,24 @@ fn last_to_try(from: Number) -> Number { from + min(default_tries - 1, Int.max_v
 fn number_at(words: [Str], at: Int) -> Number? {
   word = try words.get(at)
   Number.of(try word.parse_digits(10))
+}
+
+pub data TooFewNumbers { line: Int, numbers: Int, wanted: Int }
+
+TooFewNumbers is Shown {
+  fn text(self) -> LogLine {
+    "line {@line}: the chapter wants {@wanted} puzzles, but its range of numbers only has {@numbers}"
+  }
+}
+
+// Fails at the first chapter that no choice of puzzles could fill.
+pub fn check_ranges(wanted: Plan) {
+  claim fails == any chapter in wanted.chapters { chapter.count > chapter.to - chapter.from + 1 }
+
+  for chapter in wanted.chapters {
+    numbers = chapter.to - chapter.from + 1
+    if chapter.count > numbers {
+      fail TooFewNumbers { line: chapter.line, numbers, wanted: chapter.count }
+    }
+  }
 }

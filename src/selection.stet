@@ -1,5 +1,5 @@
 // Chooses the puzzles of a volume, as its plan asks.
-import ./plan { Chapter, Plan }
+import ./plan { Chapter, Plan, puzzles_before }
 import ./puzzle { Level, Number, Puzzle }
 import ./spares { Spares, Traits, traits_of }
 
@@ -18,14 +18,6 @@ RanOut is Shown {
   }
 }
 
-pub data TooFewNumbers { line: Int, numbers: Int, wanted: Int }
-
-TooFewNumbers is Shown {
-  fn text(self) -> LogLine {
-    "line {@line}: the chapter wants {@wanted} puzzles, but its range of numbers only has {@numbers}"
-  }
-}
-
 pub fn example() -> Puzzle { puzzle.make(example_level, example_number) }
 
 // The ticket's numbers are repeated on purpose, so that a slip in a constant can't change them.
@@ -40,17 +32,13 @@ pub spec fn has_no_repeats(puzzles: [Puzzle]) -> Bool {
 
 // Each chapter has its count of puzzles, right after those of the chapters before it.
 pub spec fn follows(puzzles: [Puzzle], chapters: [Chapter]) -> Bool {
-  puzzles.size == start(chapters, chapters.size) and every c in 0..chapters.size {
+  puzzles.size == puzzles_before(chapters, chapters.size) and every c in 0..chapters.size {
     every i in 0..puzzles.size {
-      if start(chapters, c) <= i < start(chapters, c) + chapters[c].count {
+      if puzzles_before(chapters, c) <= i < puzzles_before(chapters, c) + chapters[c].count {
         belongs(puzzles[i], chapters[c])
       }
     }
   }
-}
-
-pub spec fn start(chapters: [Chapter], c: Int) -> Int {
-  chapters[..c].sum(earlier => earlier.count)
 }
 
 spec fn belongs(made: Puzzle, chapter: Chapter) -> Bool {
@@ -58,18 +46,6 @@ spec fn belongs(made: Puzzle, chapter: Chapter) -> Bool {
     and chapter.from <= made.number <= chapter.to
     and (chapter.bends is none or chapter.bends == made.tight.bends.size)
     and if chapter.needs_decoy { made.decoy is not none }
-}
-
-// Fails at the first chapter that no choice of puzzles could fill.
-pub fn check_ranges(wanted: Plan) {
-  claim fails == any chapter in wanted.chapters { chapter.count > chapter.to - chapter.from + 1 }
-
-  for chapter in wanted.chapters {
-    numbers = chapter.to - chapter.from + 1
-    if chapter.count > numbers {
-      fail TooFewNumbers { line: chapter.line, numbers, wanted: chapter.count }
-    }
-  }
 }
 
 // Lists the puzzles in the volume's order.

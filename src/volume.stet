@@ -37,7 +37,7 @@ pub fn Volume.page(self, page: Int) -> Text {
 fn Volume.entries(self) -> List<sheet.Entry> {
   claim result.size == @planned.chapters.size + if @paging.key_place is :back { 1 } else { 0 }
   claim every c in 0..@planned.chapters.size {
-    first = selection.start(@planned.chapters, c)
+    first = plan.puzzles_before(@planned.chapters, c)
     result[c].page == @paging.puzzle_page(first) and match @paging.key_place {
       :back => result[c].key_page is none
       :chapter => result[c].key_page == @paging.key_page(first)
