@@ -2,10 +2,7 @@
 import ./plan { Chapter, Plan, puzzles_before }
 import ./puzzle { Level, Number, Puzzle }
 import ./spares { Spares, Traits, traits_of }
-
-// The worked example. Its key is at the front of every volume, so it's never a numbered puzzle.
-const example_level: Level = :easy
-const example_number = 215
+import ./worked_example
 
 // An answer may come again once this many other puzzles have been taken.
 const answer_gap = 5
@@ -17,8 +14,6 @@ RanOut is Shown {
     "line {@line}: the chapter ran out of numbers, and found {@found} of {@wanted} puzzles"
   }
 }
-
-pub fn example() -> Puzzle { puzzle.make(example_level, example_number) }
 
 // The ticket's numbers are repeated on purpose, so that a slip in a constant can't change them.
 pub spec fn has_no_repeats(puzzles: [Puzzle]) -> Bool {
@@ -104,8 +99,9 @@ fn fill(edit taken: List<Puzzle>, edit passed_over: Spares, chapter: Chapter) {
   fail RanOut { line: chapter.line, found, wanted: chapter.count }
 }
 
+// The worked example counts as used, since its key is at the front of every volume.
 fn is_used(level: Level, number: Number, taken: [Puzzle]) -> Bool {
-  (level == example_level and number == example_number)
+  (level == worked_example.level and number == worked_example.number)
     or taken.any(earlier => earlier.level == level and earlier.number == number)
 }
 

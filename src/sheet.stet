@@ -1,6 +1,6 @@
 // Lays out the pages of a volume on its paper. Lengths are from the paper's top left corner.
 import markup
-import ./captions { caption }
+import ./captions
 import ./layout { Layout, lawn_width }
 import ./page_style { document, heading, sage_green, title_font }
 import ./paging { Paper }
@@ -8,6 +8,7 @@ import ./picture
 import ./plane { mm }
 import ./pull
 import ./puzzle { Level, Puzzle }
+import ./worked_example
 
 // Nothing may come within 10 mm of an edge. The rest is for strokes, and the tails of letters.
 const margin = 12 * mm
@@ -77,22 +78,19 @@ table greatest_width(letter: Char) -> Int {
   else                                  => 200
 }
 
-// These words are about easy 215.
-pub fn example(paper: Paper, page: Int, shown: Layout) -> Text {
+pub fn example(paper: Paper, page: Int) -> Text {
   numbered_sheet(paper, page, centered(paper, """
     {heading("How to solve it", "Worked example")}
-    {picture.puzzle_figure(shown)}
-    {caption(:first_explanation, "Follow the hose from the tap, and note whether it goes above or below each post that it passes.")}
-    {caption(:second_explanation, "Where it passes a post and comes straight back on the same side, that slack will pull out.")}
+    {picture.puzzle_figure(worked_example.make().layout)}
+    {worked_example.puzzle_explanation()}
     """))
 }
 
-pub fn example_key(paper: Paper, page: Int, solved: Puzzle) -> Text {
+pub fn example_key(paper: Paper, page: Int) -> Text {
   numbered_sheet(paper, page, centered(paper, """
     {heading("Pulled tight", "The worked example's key")}
-    {picture.key_figure(solved)}
-    {caption(:first_explanation, "The hose seems to circle C, but it goes below C and comes straight back, so that loop slides off.")}
-    {caption(:second_explanation, "What's left has to stay below E and above F. So the tight hose bends at E, and then at F.")}
+    {picture.key_figure(worked_example.make())}
+    {worked_example.key_explanation()}
     """))
 }
 

@@ -23,8 +23,8 @@ pub fn Volume.page(self, page: Int) -> Text {
   paper = @paging.paper
   match @paging.content(page) {
     :contents => sheet.contents(paper, @planned.title, @entries())
-    :example => sheet.example(paper, page, selection.example().layout)
-    :example_key => sheet.example_key(paper, page, selection.example())
+    :example => sheet.example(paper, page)
+    :example_key => sheet.example_key(paper, page)
     :puzzle(index) => {
       made = @puzzles[index]
       sheet.question(paper, page, index + 1, made.level, made.layout, @paging.key_page(index))
