@@ -34,7 +34,8 @@ pub fn Tight.runs(self) -> List<Run> {
 
 // Run i leads up to bend i, and the last run leads to the nozzle.
 fn run_at(tap: Point, bends: [Bend], nozzle: Point, i: Size) -> Run {
-  (before, after) = (bends.get(i - 1), bends.get(i))
+  before: read Bend? = bends.get(i - 1)
+  after: read Bend? = bends.get(i)
   Run {
     from: if before is some(bend) { bend.arc[bend.arc.size - 1] } else { tap },
     to: if after is some(bend) { bend.arc[0] } else { nozzle },
