@@ -1,7 +1,7 @@
 // Chooses the puzzles of a volume, as its plan asks.
 import ./plan { Chapter, Plan, puzzles_before }
 import ./puzzle { Level, Number, Puzzle }
-import ./spares { Spares, Traits, traits_of }
+import ./spares { Spares, Traits }
 import ./worked_example
 
 // An answer may come again once this many other puzzles have been taken.
@@ -78,19 +78,11 @@ fn fill(edit taken: List<Puzzle>, edit passed_over: Spares, chapter: Chapter) {
       belongs(made, chapter) and identical(made, puzzle.make(made.level, made.number))
     }
 
-    // These come first, since a hard puzzle takes seconds to make.
+    // This comes first, since a hard puzzle takes seconds to make.
     if is_used(chapter.level, number, taken) { continue }
-    if passed_over.traits_at(chapter.level, number) is some(known)
-        and not can_take(known, chapter, taken) {
-      continue
-    }
 
-    made = passed_over.get_or_make(chapter.level, number)
-    if not can_take(traits_of(made), chapter, taken) {
-      passed_over.add(made)
-      continue
-    }
-
+    made = passed_over.offer(chapter.level, number, traits => can_take(traits, chapter, taken))
+      else continue
     taken.push(made)
     found += 1
     if found == chapter.count { return }

@@ -16,34 +16,53 @@ const usual_room = 2000
 pub type Spares {
   room: Size,
   traits: Map<(Level, Number), Traits>,
-  whole: Map<(Level, Number), Puzzle>,
+  whole: Map<Level, Map<Number, Puzzle>>,
 }
   claim every (level, number), known in @traits { known == traits_of(puzzle.make(level, number)) }
-  claim every (level, number), made in @whole { identical(made, puzzle.make(level, number)) }
-  claim every (level, number), made in @whole { made.level == level and made.number == number }
+  claim every level, kept in @whole {
+    every number, made in kept {
+      identical(made, puzzle.make(level, number)) and made.level == level and made.number == number
+    }
+  }
 
 pub fn Spares.new(room: Size = usual_room) -> Spares {
   Spares { room, traits: Map(), whole: Map() }
 }
 
-pub fn Spares.add(edit self, take made: Puzzle) {
+// Returns the puzzle if it's wanted, and otherwise remembers it as a spare.
+pub fn Spares.offer(
+  edit self,
+  level: Level,
+  number: Number,
+  is_wanted: fn(Traits) -> Bool,
+) -> Puzzle? {
+  claim if result is some(made) { is_wanted(traits_of(made)) }
+  claim if result is some(made) {
+    identical(made, puzzle.make(level, number)) and made.level == level and made.number == number
+  }
+
+  if @traits.get((level, number)) is some(known) {
+    return if is_wanted(known) { @get_or_make(level, number) } else { none }
+  }
+
+  made = puzzle.make(level, number)
+  if is_wanted(traits_of(made)) { return made }
+  @add(made)
+  none
+}
+
+fn Spares.add(edit self, take made: Puzzle) {
   proved require identical(made, puzzle.make(made.level, made.number))
 
-  key = (made.level, made.number)
-  @traits[key] = traits_of(made)
-  if @whole.count((_, kept) => kept.level == made.level) < @room { @whole[key] = made }
+  (level, number) = (made.level, made.number)
+  @traits[(level, number)] = traits_of(made)
+  edit kept = @whole.get_or_insert(level, Map())
+  if kept.size < @room { kept[number] = made }
 }
 
-// Returns none unless the puzzle has been added.
-pub fn Spares.traits_at(self, level: Level, number: Number) -> read Traits? {
-  claim if result is some(known) { known == traits_of(puzzle.make(level, number)) }
-
-  @traits.get((level, number))
-}
-
-pub fn Spares.get_or_make(self, level: Level, number: Number) -> Puzzle {
+fn Spares.get_or_make(self, level: Level, number: Number) -> Puzzle {
   claim identical(result, puzzle.make(level, number))
   claim result.level == level and result.number == number
 
-  @whole.get((level, number)) else puzzle.make(level, number)
+  @whole.get(level)?.get(number) else puzzle.make(level, number)
 }
