@@ -28,8 +28,8 @@ data Output {
 }
 
 data Book {
-  first: Number = 1,  // the number of the first puzzle
-  count: Count = 10,  // how many puzzles to make
+  first: Number = 1,     // the number of the first puzzle
+  count: BookSize = 10,  // how many puzzles to make
 } where count - 1 <= Int.max_value() - first, "the last puzzle's number is too large"
 
 data Printing {
@@ -37,7 +37,7 @@ data Printing {
   keys: KeyPlace = :back,  // put all the keys at the back, or each chapter's right after it
 }
 
-type Count = Int where it >= 1
+type BookSize = Int where it >= 1
 
 Options is cli.Cli { level as "-l --level", command as "COMMAND" }
 Output is cli.Cli { out as "-o --out FILE" }

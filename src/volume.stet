@@ -3,7 +3,7 @@ import ./paging { KeyPlace, Paging, Paper }
 import ./plan { Plan }
 import ./puzzle { Puzzle }
 import ./selection
-import ./sheet
+import ./volume_page { Entry, Key }
 
 pub type Volume { planned: Plan, puzzles: List<Puzzle>, paging: Paging }
   claim @paging.puzzle_count() == @puzzles.size
@@ -22,19 +22,21 @@ pub fn Volume.page_count(self) -> Int { @paging.page_count() }
 pub fn Volume.page(self, page: Int) -> Text {
   paper = @paging.paper
   match @paging.content(page) {
-    :contents => sheet.contents(paper, @planned.title, @entries())
-    :example => sheet.example(paper, page)
-    :example_key => sheet.example_key(paper, page)
+    :contents => volume_page.contents(paper, @planned.title, @entries())
+    :example => volume_page.example(paper, page)
+    :example_key => volume_page.example_key(paper, page)
     :puzzle(index) => {
       made = @puzzles[index]
-      sheet.question(paper, page, index + 1, made.level, made.layout, @paging.key_page(index))
+      key_page = @paging.key_page(index)
+      volume_page.puzzle_page(paper, page, index + 1, made.level, made.layout, key_page)
     }
-    :keys(first, end) => sheet.keys(paper, page, List.filled_by(end - first, i => @key(first + i)))
-    :blank => sheet.blank(paper)
+    :keys(first, end) =>
+      volume_page.keys(paper, page, List.filled_by(end - first, i => @key(first + i)))
+    :blank => volume_page.blank(paper)
   }
 }
 
-fn Volume.entries(self) -> List<sheet.Entry> {
+fn Volume.entries(self) -> List<Entry> {
   claim result.size == @planned.chapters.size + if @paging.key_place is :back { 1 } else { 0 }
   claim every c in 0..@planned.chapters.size {
     first = plan.puzzles_before(@planned.chapters, c)
@@ -46,10 +48,10 @@ fn Volume.entries(self) -> List<sheet.Entry> {
 
   claim if @paging.key_place is :back { result[result.size - 1].page == @paging.key_page(0) }
 
-  var entries = List<sheet.Entry>()
+  var entries = List<Entry>()
   for i, chapter in @planned.chapters {
     first = @planned.chapters[..i].sum(earlier => earlier.count)
-    entries.push(sheet.Entry {
+    entries.push(Entry {
       name: "Chapter {i + 1} · {chapter.level.name}",
       page: @paging.puzzle_page(first),
       key_page: if @paging.key_place is :chapter { @paging.key_page(first) } else { none },
@@ -57,14 +59,14 @@ fn Volume.entries(self) -> List<sheet.Entry> {
   }
 
   if @paging.key_place is :back {
-    entries.push(sheet.Entry { name: "Answers", page: @paging.key_page(0), key_page: none })
+    entries.push(Entry { name: "Answers", page: @paging.key_page(0), key_page: none })
   }
 
   entries
 }
 
-fn Volume.key(self, index: Int) -> sheet.Key {
-  sheet.Key { serial: index + 1, puzzle_page: @paging.puzzle_page(index), solved: @puzzles[index] }
+fn Volume.key(self, index: Int) -> Key {
+  Key { serial: index + 1, puzzle_page: @paging.puzzle_page(index), solved: @puzzles[index] }
 }
 
 // A line for each puzzle, and then the total.

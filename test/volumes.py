@@ -20,14 +20,14 @@ Paper = collections.namedtuple("Paper", "width height keys_per_page")
 PAPERS = {"square": Paper(210, 210, 4), "a4": Paper(210, 297, 6), "letter": Paper(215.9, 279.4, 6)}
 
 Chapter = collections.namedtuple("Chapter", "level count first bends decoy", defaults=[1, None, False])
-Puzzle = collections.namedtuple("Puzzle", "name level answer question key")
+Puzzle = collections.namedtuple("Puzzle", "name level answer page key")
 
 
 @functools.cache
 def loose(level, number):
     [(name, answer)] = make_book(level, number, 1)
-    question, key = Page(f"book/{name}-puzzle.svg"), Page(f"book/{name}-key.svg")
-    return Puzzle(name, level, ", ".join(answer), question, key)
+    page, key = Page(f"book/{name}-puzzle.svg"), Page(f"book/{name}-key.svg")
+    return Puzzle(name, level, ", ".join(answer), page, key)
 
 
 def choose(chapters):
@@ -195,7 +195,7 @@ def check_volume(title, chapters, paper_name, key_place=None):
     roots = {page: xml.parse(f"out/{name}").getroot() for page, name in enumerate(names, 1)}
 
     check_contents(roots[1], title, chapters, key_place, pages, key_pages)
-    assert drawing(roots[2]) == drawing(loose("easy", 215).question.root)
+    assert drawing(roots[2]) == drawing(loose("easy", 215).page.root)
     assert drawing(roots[3]) == drawing(loose("easy", 215).key.root)
 
     keys = [(page, key) for page, root in roots.items() for key in root.findall("*[@class='key']")]
@@ -205,8 +205,8 @@ def check_volume(title, chapters, paper_name, key_place=None):
         serial, page = i + 1, pages[i]
         assert key_page == key_pages[i]
         assert key_page // 2 != page // 2, "a puzzle is in view with its key"
-        assert drawing(roots[page]) == drawing(puzzle.question.root), f"page {page} has another puzzle"
-        assert words(roots[page]) == [f"Puzzle {serial}", puzzle.level, *words(puzzle.question.root)[2:],
+        assert drawing(roots[page]) == drawing(puzzle.page.root), f"page {page} has another puzzle"
+        assert words(roots[page]) == [f"Puzzle {serial}", puzzle.level, *words(puzzle.page.root)[2:],
                                       f"Key on page {key_page}", str(page)]
         assert drawing(key) == drawing(puzzle.key.root), f"key {serial} is for another puzzle"
         assert words(key)[:2] == [f"Puzzle {serial}, page {page}", f"Answer: {puzzle.answer}"]

@@ -16,7 +16,7 @@ const margin = 12 * mm
 pub fn blank(paper: Paper) -> Text { document(paper.width, paper.height, "") }
 
 // The number is in the outer corner, and odd pages are on the right.
-fn numbered_sheet(paper: Paper, page: Int, body: Html) -> Text {
+fn numbered_page(paper: Paper, page: Int, body: Html) -> Text {
   (x, anchor) = if page % 2 == 1 { (paper.width - margin, "end") } else { (margin, "start") }
   document(paper.width, paper.height, """
     {body}
@@ -79,7 +79,7 @@ table greatest_width(letter: Char) -> Int {
 }
 
 pub fn example(paper: Paper, page: Int) -> Text {
-  numbered_sheet(paper, page, centered(paper, """
+  numbered_page(paper, page, centered(paper, """
     {heading("How to solve it", "Worked example")}
     {picture.puzzle_figure(worked_example.make().layout)}
     {worked_example.puzzle_explanation()}
@@ -87,7 +87,7 @@ pub fn example(paper: Paper, page: Int) -> Text {
 }
 
 pub fn example_key(paper: Paper, page: Int) -> Text {
-  numbered_sheet(paper, page, centered(paper, """
+  numbered_page(paper, page, centered(paper, """
     {heading("Pulled tight", "The worked example's key")}
     {picture.key_figure(worked_example.make())}
     {worked_example.key_explanation()}
@@ -96,7 +96,7 @@ pub fn example_key(paper: Paper, page: Int) -> Text {
 
 // `serial` is the puzzle's number in the volume. This page is given the layout alone, so it can't
 // give the answer away.
-pub fn question(
+pub fn puzzle_page(
   paper: Paper,
   page: Int,
   serial: Int,
@@ -106,7 +106,7 @@ pub fn question(
 ) -> Text {
   claim pull.bends never called
 
-  numbered_sheet(paper, page, centered(paper, """
+  numbered_page(paper, page, centered(paper, """
     {heading("Puzzle {serial}", level.name)}
     {picture.puzzle_figure(shown)}
     {captions.key_reference(key_page)}
@@ -126,7 +126,7 @@ pub fn keys(paper: Paper, page: Int, shown: [Key]) -> Text {
     key_cell(shown[i], x: left + i % 2 * (key_width + key_gap), y: 30 * mm + i / 2 * row_height)
   })
 
-  numbered_sheet(paper, page, """
+  numbered_page(paper, page, """
     <text x="{left}" y="{19 * mm}" font-family="{title_font}" font-size="700" font-weight="bold">Answers</text>
     {cells}
     """)
