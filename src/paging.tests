@@ -31,7 +31,7 @@ test "square holds four keys to a page, and the others six" {
   expect contents(each(Paper.a4, Paper.letter), 10)[13..] == [:keys(0, 6), :keys(6, 10), :blank]
 }
 
-test "the ticket's volume of 21 puzzles has its keys from page 26, and 32 pages" {
+test "a volume of 21 puzzles has its keys from page 26, and 32 pages" {
   paging = paging_of([21], :square, :back)
   expect paging.key_page(0) == 26 and paging.page_count() == 32
 }

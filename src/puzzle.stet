@@ -33,7 +33,7 @@ pub type Puzzle {
   claim if @decoy is some(found) { found.is_part_of(@layout.hose) }
   claim is_shortest_decoy(@decoy, @layout.posts, @tight.answer(), loops.loops(@layout.hose))
 
-// What README.md and NOTES.md promise of each level. The numbers are repeated on purpose, so that a
+// What README.md promises of each level. The numbers are repeated on purpose, so that a
 // slip in the table can't change them.
 spec fn suits(level: Level, layout: Layout, answer: [Size], its_loops: [Loop]) -> Bool {
   (posts, bends, loop_count) = (layout.posts.size, answer.size, its_loops.size)

@@ -15,7 +15,8 @@ RanOut is Shown {
   }
 }
 
-// The ticket's numbers are repeated on purpose, so that a slip in a constant can't change them.
+// The worked example's number and the gap between answers are repeated on purpose, so that a slip
+// in a constant can't change them.
 pub spec fn has_no_repeats(puzzles: [Puzzle]) -> Bool {
   every i in 0..puzzles.size {
     not (puzzles[i].level is :easy and puzzles[i].number == 215) and every earlier in 0..i {

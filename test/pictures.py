@@ -16,7 +16,7 @@ from pages import Page, center, make_book, points
 
 TOUCHING = 4.3  # From the middle of a post to the middle of a hose that touches it.
 
-# From README.md and NOTES.md, and not from the program's own table.
+# From README.md, and not from the program's own table.
 Level = collections.namedtuple("Level", "posts bends least_loops least_teases")
 LEVELS = {
     "easy": Level(posts=6, bends=[2, 3], least_loops=0, least_teases=1),

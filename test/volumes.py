@@ -1,8 +1,8 @@
 #!/usr/bin/env python3
 """Makes volumes with the built program, up to the largest, and reads every page back.
 
-What each should hold is worked out again from the ticket's words, with the loose pages of `book`.
-Lengths are in millimetres.
+What each should hold is worked out again from the rules in README.md and NOTES.md, with the loose pages
+of `book`. Lengths are in millimetres.
 """
 import collections
 import functools
@@ -219,8 +219,8 @@ def check_volume(title, chapters, paper_name, key_place=None):
         check_is_ready_to_print(root, paper, page, is_numbered=kind not in ("contents", "blank"))
 
 
-def check_keys_at_the_back_are_as_they_were():
-    """The digests are of the list and the pages that the program made before it had --keys."""
+def check_pinned_bytes():
+    """Each digest is of the list and the pages, with the keys at the back by default or by name."""
     digests = {"square": "c4daf2da48e739a9", "a4": "771fd77c4467263c", "letter": "e4af1db1acb3b103"}
     chapters = [Chapter("easy", 7), Chapter("medium", 2, first=21)]
     for (paper_name, digest), key_place in itertools.product(digests.items(), [None, "back"]):
@@ -252,4 +252,4 @@ check_volume("Tangles & <Knots> “é”", [Chapter("medium", 12, first=20), Cha
 check_volume("Ж" * 40, [Chapter("medium", 6, first=21)], "a4")
 check_volume("I", [Chapter("easy", 1)] * 12, "letter", "chapter")
 check_volume("I", [Chapter("easy", 1)] * 12, "square")
-check_keys_at_the_back_are_as_they_were()
+check_pinned_bytes()
