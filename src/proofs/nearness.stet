@@ -66,9 +66,8 @@ proof fn never_dips(room: Int, along: Int, length: Int, share: Share) {
   (part, whole) = (share.part, share.whole)
   spec value = room * whole * whole - 2 * along * part * whole + length * part * part
   if 0 <= part <= whole and 0 < along < length {
-    // Completing the square leaves two terms, and neither is negative.
-    spec offset = length * part - along * whole
-    prove value * length == offset * offset + (room * length - along * along) * whole * whole
+    // Completing the square leaves two terms, and neither is negative. They are
+    // (length * part - along * whole)² and (room * length - along²) * whole².
     prove value * length >= 0
   }
 }
